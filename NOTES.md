@@ -1,0 +1,22 @@
+# Notes
+
+## Open questions
+- **What is a value?** The spec doesn't say. It's an Int in a unit of the caller's choice, such as
+  days or seconds, so that "satisfies every gap" is exact. Fractions need a finer unit.
+- **Does a weight belong to an item or to a gap?** Here it belongs to a gap, and is that gap's
+  likely size compared with the others.
+- **Should a partial clue pull an estimate toward its middle?** Here it doesn't. A range that agrees
+  with even spacing changes nothing, and one that doesn't moves the estimate just far enough, so a
+  lone "1851" may be estimated at 1 January.
+
+## Rules that must always hold
+A *valid dating* gives each item an Int that satisfies every range and gap.
+
+1. An exact date is never altered.
+2. The estimates, taken together, are a valid dating.
+3. No valid dating puts an item outside its bounds.
+4. Each finite bound is reached by some valid dating.
+5. An item is reported as unbounded on a side exactly when no clue limits it there.
+6. A conflict names two items and the gaps between them that really can't all be right, and clues
+   that can all be right are never refused.
+7. Estimates are spaced in proportion to the weights, as nearly as the clues allow.
