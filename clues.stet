@@ -1,0 +1,73 @@
+// What the caller knows about the items, and what it means for a dating to agree with that.
+
+// The dates that an item may have, with both ends included. A side that's none is unbounded.
+pub data Range { earliest: Int? = none, latest: Int? = none }
+
+pub fn Range.unknown() -> Range { Range {} }
+pub fn Range.exactly(date: Int) -> Range { Range { earliest: date, latest: date } }
+pub fn Range.between(earliest: Int, latest: Int) -> Range { Range { earliest, latest } }
+pub fn Range.not_before(earliest: Int) -> Range { Range { earliest } }
+pub fn Range.not_after(latest: Int) -> Range { Range { latest } }
+
+pub type Weight = Int where it >= 1
+
+// How much later an item is than the one before it. By default it's only known not to be earlier.
+// The weight is the gap's likely size compared with the other gaps, and only affects estimates.
+pub data Gap { least: Int = 0, most: Int? = none, weight: Weight = 1 }
+
+// A clue that makes no sense even by itself. Items and gaps are counted from 0.
+pub type BadClue = wrong_gap_count | backward_range(Size) | negative_gap(Size) | backward_gap(Size)
+
+pub BadClue is Shown {
+  fn text(self) -> Text {
+    match self {
+      :wrong_gap_count => "there has to be one gap for each pair of neighbors"
+      :backward_range(item) => "item {item}'s earliest date is after its latest"
+      :negative_gap(gap) => "gap {gap}'s least size is negative, but the items are in order"
+      :backward_gap(gap) => "gap {gap}'s least size is more than its most"
+    }
+  }
+}
+
+pub fn validate(items: [Range], gaps: [Gap]) fails BadClue {
+  claim succeeds == is_well_formed(items, gaps)
+
+  if gaps.size != max(items.size - 1, 0) { fail :wrong_gap_count }
+  for at, item in items {
+    if item.earliest is some(earliest) and item.latest is some(latest) and earliest > latest {
+      fail :backward_range(at)
+    }
+  }
+
+  for at, gap in gaps {
+    if gap.least < 0 { fail :negative_gap(at) }
+    if gap.most is some(most) and gap.least > most { fail :backward_gap(at) }
+  }
+}
+
+pub spec fn Range.allows(self, date: Int) -> Bool {
+  (if @earliest is some(earliest) { earliest <= date } else { true })
+    and (if @latest is some(latest) { date <= latest } else { true })
+}
+
+pub spec fn Gap.allows(self, size: Int) -> Bool {
+  @least <= size and (if @most is some(most) { size <= most } else { true })
+}
+
+// There's a gap for each pair of neighbors, and each clue could be met if it were the only one.
+pub spec fn is_well_formed(items: [Range], gaps: [Gap]) -> Bool {
+  gaps.size == max(items.size - 1, 0)
+    and (every item in items {
+      if item.earliest is some(earliest) { item.allows(earliest) }
+    })
+    and every gap in gaps { gap.least >= 0 and gap.allows(gap.least) }
+}
+
+// Whether dates is a valid dating: an Int for each item, satisfying every range and gap.
+pub spec fn is_valid(dates: [Int], items: [Range], gaps: [Gap]) -> Bool {
+  dates.size == items.size
+    and gaps.size == max(items.size - 1, 0)
+    and (every i in 0..dates.size { Int.min_value() <= dates[i] <= Int.max_value() })
+    and (every i in 0..items.size { items[i].allows(dates[i]) })
+    and every i in 0..gaps.size { gaps[i].allows(dates[i + 1] - dates[i]) }
+}
