@@ -1,0 +1,168 @@
+// Narrows each item's range to the dates that it has in some valid dating.
+//
+// The items form a chain, so one pass in each direction is enough.
+
+must not panic
+
+import ./clues { Gap, Range, is_valid, is_well_formed }
+import ./conflicts { Conflict, OutOfRange, least_total, most_total }
+
+// A range whose open sides have been closed at the ends of Int.
+pub data Window { low: Int, high: Int }
+
+pub spec fn Window.has(self, date: Int) -> Bool { @low <= date <= @high }
+
+fn window_of(item: Range) -> Window {
+  Window { low: item.earliest else Int.min_value(), high: item.latest else Int.max_value() }
+}
+
+pub fn tighten(items: [Range], gaps: [Gap]) -> List<Window> fails Conflict | OutOfRange {
+  proved require is_well_formed(items, gaps)
+
+  claim if succeeds { are_tight(result, items, gaps) }
+  claim every dates: List<Int> {
+    if is_valid(dates, items, gaps) { succeeds and lies_within(dates, result) }
+  }
+
+  claim if fails Conflict(conflict) { conflict.is_true_of(items, gaps) }
+  claim if fails OutOfRange(report) { report.is_true_of(items, gaps) }
+
+  var windows = tighten_forward(items, gaps)
+  for at in reverse 0..gaps.size {
+    invariant are_reachable(windows, items, gaps)
+    invariant every i in at..gaps.size { leads_into(windows[i], gaps[i], windows[i + 1]) }
+    invariant every dates: List<Int> {
+      if is_valid(dates, items, gaps) { lies_within(dates, windows) }
+    }
+
+    windows[at] = windows[at].before(gaps[at], windows[at + 1])
+  }
+
+  windows
+}
+
+// The part of this window from which the gap can reach the next one.
+fn Window.before(self, gap: Gap, next: Window) -> Window {
+  proved require gap.least >= 0 and gap.allows(gap.least)
+  proved require next.low <= next.high and follows_from(self, gap, next)
+
+  var low = @low
+  if gap.most is some(most) and i128(next.low) - most > low { low = next.low - most }
+  Window { low, high: min(@high, next.high - gap.least) }
+}
+
+// Narrows each range by the clues before it. Any conflict shows up in this pass.
+fn tighten_forward(items: [Range], gaps: [Gap]) -> List<Window> fails Conflict | OutOfRange {
+  proved require is_well_formed(items, gaps)
+
+  claim if succeeds { are_reachable(result, items, gaps) }
+  claim every dates: List<Int> {
+    if is_valid(dates, items, gaps) { succeeds and lies_within(dates, result) }
+  }
+
+  claim if fails Conflict(conflict) { conflict.is_true_of(items, gaps) }
+  claim if fails OutOfRange(report) { report.is_true_of(items, gaps) }
+
+  if items.is_empty() { return [] }
+  var windows: List<Window> = [window_of(items[0])]
+
+  // The items whose own ranges set the two sides of the newest window.
+  var low_source: Size = 0, high_source: Size = 0
+  for at, gap in gaps {
+    invariant windows.size == at + 1 and low_source <= at and high_source <= at
+    invariant every i in 0..at + 1 { narrows(windows[i], items[i]) }
+    invariant every i in 0..at { follows_from(windows[i], gaps[i], windows[i + 1]) }
+    invariant windows[at].low
+      == window_of(items[low_source]).low + least_total(gaps[low_source..at])
+    invariant windows[at].high == Int.max_value()
+      or (items[high_source].latest is some(latest)
+        and windows[at].high == latest + most_total(gaps[high_source..at])
+        and every i in high_source..at { gaps[i].most is not none })
+    invariant every dates: List<Int> {
+      if is_valid(dates, items, gaps) { lies_within(dates, windows) }
+    }
+
+    next = at + 1
+    own = window_of(items[next])
+    low = i128(windows[at].low) + gap.least
+    high = if gap.most is some(most) { i128(windows[at].high) + most } else { Int.max_value() }
+    prove least_total(gaps[low_source..next]) == least_total(gaps[low_source..at]) + gap.least
+    prove most_total(gaps[high_source..next])
+      == most_total(gaps[high_source..at]) + (gap.most else 0)
+
+    if low > own.high {
+      fail too_close(items, low_source, next, low)
+        else fail OutOfRange { first: low_source, last: next }
+    }
+
+    if high < own.low {
+      first_date = window_of(items[high_source]).high
+      fail Conflict {
+        reason: :too_far,
+        first: high_source,
+        last: next,
+        first_date,
+        last_date: own.low,
+        gap_total: high - first_date,
+      }
+    }
+
+    // On a tie the nearer item becomes the source, so that a conflict names fewer gaps.
+    if own.low >= low { low_source = next }
+    if own.high <= high { high_source = next }
+    windows.push(Window { low: Int(max(low, own.low)), high: Int(min(high, own.high)) })
+  }
+
+  windows
+}
+
+// Describes how the gaps from item first carry item last to a date past its window. Returns none if
+// either limit is an end of Int and not a clue.
+fn too_close(items: [Range], first: Size, last: Size, reached: i128) -> Conflict? {
+  proved require first < last < items.size and Int.min_value() <= reached <= 2 * Int.max_value()
+
+  first_date = try items[first].earliest
+  last_date = try items[last].latest
+  Conflict {
+    reason: :too_close,
+    first,
+    last,
+    first_date,
+    last_date,
+    gap_total: reached - first_date,
+  }
+}
+
+pub spec fn lies_within(dates: [Int], windows: [Window]) -> Bool {
+  windows.size <= dates.size and every i in 0..windows.size { windows[i].has(dates[i]) }
+}
+
+// The window isn't empty, and the item's range allows all of it.
+pub spec fn narrows(window: Window, item: Range) -> Bool {
+  window.low <= window.high and item.allows(window.low) and item.allows(window.high)
+}
+
+// Each date in next can be reached across the gap from some date in window.
+pub spec fn follows_from(window: Window, gap: Gap, next: Window) -> Bool {
+  window.low + gap.least <= next.low
+    and (if gap.most is some(most) { next.high <= window.high + most } else { true })
+}
+
+// From each date in window, the gap can reach some date in next.
+pub spec fn leads_into(window: Window, gap: Gap, next: Window) -> Bool {
+  window.high + gap.least <= next.high
+    and (if gap.most is some(most) { next.low <= window.low + most } else { true })
+}
+
+pub spec fn are_reachable(windows: [Window], items: [Range], gaps: [Gap]) -> Bool {
+  windows.size == items.size
+    and is_well_formed(items, gaps)
+    and (every i in 0..items.size { narrows(windows[i], items[i]) })
+    and every i in 0..gaps.size { follows_from(windows[i], gaps[i], windows[i + 1]) }
+}
+
+// Any date in any window can be continued in both directions.
+pub spec fn are_tight(windows: [Window], items: [Range], gaps: [Gap]) -> Bool {
+  are_reachable(windows, items, gaps)
+    and every i in 0..gaps.size { leads_into(windows[i], gaps[i], windows[i + 1]) }
+}
