@@ -6,9 +6,33 @@
 
 pub module
 
-import ./clues
+import ./bounds { bounds_of }
+import ./clues { validate }
+import ./conflicts
+import ./windows { tighten }
 
 pub type Range = clues.Range
 pub type Gap = clues.Gap
 pub type Weight = clues.Weight
 pub type BadClue = clues.BadClue
+pub type Conflict = conflicts.Conflict
+pub type Reason = conflicts.Reason
+pub type OutOfRange = conflicts.OutOfRange
+
+// What's known of one item. A bound is none if the item is unbounded on that side.
+pub data Dated { earliest: Int?, latest: Int? }
+
+// Dates items whose gaps all have the same limits. By default they're only known to be in order.
+pub fn date(items: [Range], gap: Gap = Gap {}) -> List<Dated>
+    fails BadClue | Conflict | OutOfRange {
+  date_with_gaps(items, List.filled(max(items.size - 1, 0), gap))
+}
+
+// Dates items, given one gap for each pair of neighbors.
+pub fn date_with_gaps(items: [Range], gaps: [Gap]) -> List<Dated>
+    fails BadClue | Conflict | OutOfRange {
+  validate(items, gaps)
+  windows = tighten(items, gaps)
+  bounds = bounds_of(windows, items, gaps)
+  bounds.map(range => Dated { earliest: range.earliest, latest: range.latest })
+}
