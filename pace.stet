@@ -1,0 +1,48 @@
+// Exact arithmetic for sharing out a span of time by weight.
+
+import ./clues { Gap }
+
+// No two dates are this far apart, so it can stand for the most of a gap that has none.
+const beyond_any_gap: i128 = 1 << 64
+
+// An amount of time for each unit of weight, as a fraction whose weight is positive. At a given
+// pace, a gap's size is the pace times its weight, or else the nearest size that it allows.
+pub data Pace { time: i128, weight: i128 }
+
+pub const standstill = Pace { time: 0, weight: 1 }
+
+pub fn Pace.is_below(self, other: Pace) -> Bool {
+  // If this is too far from 0 for an i128, then its sign settles the matter.
+  scaled = @time.mul_div(other.weight, @weight, :floor) else return @time < 0
+  scaled < other.time
+}
+
+// The pace at which a gap starts to grow.
+pub fn at_least_size(gap: Gap) -> Pace { Pace { time: gap.least, weight: gap.weight } }
+
+// The pace at which a gap stops growing.
+pub fn at_most_size(gap: Gap) -> Pace { Pace { time: most_size(gap), weight: gap.weight } }
+
+pub fn most_size(gap: Gap) -> i128 {
+  if gap.most is some(most) { most } else { beyond_any_gap }
+}
+
+// A fixed time, plus a weight's share at some pace. Keeping them apart lets a run of gaps be
+// rounded once, so that errors don't build up along it.
+pub data Length { fixed: i128 = 0, weight: i128 = 0 }
+
+pub fn Length.add(edit self, gap: Gap, pace: Pace) {
+  if pace.is_below(at_least_size(gap)) {
+    @fixed += gap.least
+  } else if at_most_size(gap).is_below(pace) {
+    @fixed += most_size(gap)
+  } else {
+    @weight += gap.weight
+  }
+}
+
+// The nearest whole length, at the pace at which its gaps were added.
+pub fn Length.rounded(self, pace: Pace) -> i128 {
+  share = pace.time.mul_div(@weight, pace.weight, :half_up) else panic("no gap exceeds 2^64")
+  @fixed + share
+}
