@@ -9,6 +9,7 @@ pub module
 import ./bounds { bounds_of }
 import ./clues { validate }
 import ./conflicts
+import ./estimates { estimate }
 import ./windows { tighten }
 
 pub type Range = clues.Range
@@ -20,7 +21,7 @@ pub type Reason = conflicts.Reason
 pub type OutOfRange = conflicts.OutOfRange
 
 // What's known of one item. A bound is none if the item is unbounded on that side.
-pub data Dated { earliest: Int?, latest: Int? }
+pub data Dated { earliest: Int?, latest: Int?, estimate: Int }
 
 // Dates items whose gaps all have the same limits. By default they're only known to be in order.
 pub fn date(items: [Range], gap: Gap = Gap {}) -> List<Dated>
@@ -34,5 +35,10 @@ pub fn date_with_gaps(items: [Range], gaps: [Gap]) -> List<Dated>
   validate(items, gaps)
   windows = tighten(items, gaps)
   bounds = bounds_of(windows, items, gaps)
-  bounds.map(range => Dated { earliest: range.earliest, latest: range.latest })
+  estimates = estimate(items, gaps, windows, bounds)
+  List.filled_by(items.size, at => Dated {
+    earliest: bounds[at].earliest,
+    latest: bounds[at].latest,
+    estimate: estimates[at],
+  })
 }

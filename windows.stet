@@ -12,6 +12,16 @@ pub data Window { low: Int, high: Int }
 
 pub spec fn Window.has(self, date: Int) -> Bool { @low <= date <= @high }
 
+pub fn Window.nearest(self, date: i128) -> Int {
+  if date < @low { @low } else if date > @high { @high } else { Int(date) }
+}
+
+// The part of this window that the gap can reach from the date before it.
+pub fn Window.after(self, date: Int, gap: Gap) -> Window {
+  high = if gap.most is some(most) { @nearest(i128(date) + most) } else { @high }
+  Window { low: @nearest(i128(date) + gap.least), high }
+}
+
 fn window_of(item: Range) -> Window {
   Window { low: item.earliest else Int.min_value(), high: item.latest else Int.max_value() }
 }

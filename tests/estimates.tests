@@ -1,0 +1,68 @@
+import undated { Gap, Range, Weight }
+
+const unknown = Range.unknown()
+
+fn on(date: Int) -> Range { Range.exactly(date) }
+
+fn estimates(items: [Range], gap: Gap = Gap {}) -> List<Int> {
+  undated.date(items, gap).map(item => item.estimate)
+}
+
+fn weighted(items: [Range], weights: [Weight]) -> List<Int> {
+  undated.date_with_gaps(items, weights.map(weight => Gap { weight })).map(item => item.estimate)
+}
+
+test "items are spaced evenly between each pair of exact dates" {
+  expect estimates([on(0), unknown, on(10), unknown, unknown, on(100)]) == [0, 5, 10, 40, 70, 100]
+}
+
+test "weights set the proportions, beyond the dated items too" {
+  expect weighted([unknown, on(0), unknown, on(40), unknown], [2, 1, 3, 5]) == [-20, 0, 10, 40, 90]
+}
+
+test "items that share a range divide it, and keep off its edges" {
+  year = Range.between(0, 364)
+  expect estimates([year]) == [182]
+  expect estimates([year; 3]) == [91, 182, 273]
+  expect estimates([Range.not_after(999), year, year, year]) == [0, 91, 182, 273]
+}
+
+test "a range moves the estimates only as far as it has to" {
+  expect estimates([on(0), unknown, Range.between(55, 90), on(90)]) == [0, 30, 60, 90]
+  expect estimates([on(0), unknown, Range.between(80, 90), on(90)]) == [0, 40, 80, 90]
+}
+
+test "the ends continue at the average pace, within their gaps" {
+  items = [unknown, on(0), on(2), on(20), unknown, unknown]
+  expect estimates(items) == [-10, 0, 2, 20, 30, 40]
+  gaps = [Gap { most: 3 }, Gap {}, Gap {}, Gap { least: 15 }, Gap {}]
+  expect undated.date_with_gaps(items, gaps).map(item => item.estimate) == [-3, 0, 2, 20, 35, 45]
+}
+
+test "a pace of less than one unit isn't rounded away" {
+  expect weighted([on(0), on(1), unknown, unknown, unknown], [3, 1, 1, 1]) == [0, 1, 1, 2, 2]
+}
+
+test "items are spaced evenly up to a one-sided clue" {
+  expect estimates([unknown, Range.not_after(50), unknown, on(100), on(101)])
+    == [49, 50, 75, 100, 101]
+  expect estimates([Range.not_after(50), unknown, Range.not_before(100)]) == [50, 75, 100]
+  expect estimates([Range.not_before(50), unknown, Range.not_before(100)]) == [50, 75, 100]
+  expect estimates([Range.not_after(50), unknown, Range.not_after(100)]) == [50, 75, 100]
+}
+
+test "with one date, gaps take the middle of their limits, or else their least" {
+  items = [unknown, on(100), unknown]
+  expect estimates(items, Gap { least: 2, most: 10 }) == [94, 100, 106]
+  expect estimates(items, Gap { least: 2 }) == [98, 100, 102]
+}
+
+test "with no dates, estimates count from 0" {
+  expect estimates([unknown; 3], Gap { least: 7 }) == [0, 7, 14]
+}
+
+test "estimates stay within Int wherever that's possible" {
+  top = Int.max_value()
+  expect estimates([unknown; 3], Gap { least: top }) == [-top, 0, top]
+  expect estimates([on(0), on(top - 2), unknown, unknown]) == [0, top - 2, top - 1, top]
+}
