@@ -20,3 +20,11 @@ A *valid dating* gives each item an Int that satisfies every range and gap.
 6. A conflict names two items and the gaps between them that really can't all be right, and clues
    that can all be right are never refused.
 7. Estimates are spaced in proportion to the weights, as nearly as the clues allow.
+
+## Other rules
+- A gap whose least size is negative is refused, even if the clues could all be met, since it says
+  that the items may be out of order.
+- Of several conflicts, the one whose later item comes first is named. Its other item is the one
+  that it misses by the most, and on a tie the nearest.
+- Running past an end of Int is found in that same order, so it can hide a conflict.
+- An estimate that's spaced halfway between two whole dates takes the earlier one.

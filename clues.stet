@@ -63,11 +63,23 @@ pub spec fn is_well_formed(items: [Range], gaps: [Gap]) -> Bool {
     and every gap in gaps { gap.least >= 0 and gap.allows(gap.least) }
 }
 
-// Whether dates is a valid dating: an Int for each item, satisfying every range and gap.
-pub spec fn is_valid(dates: [Int], items: [Range], gaps: [Gap]) -> Bool {
+// Whether the dates satisfy every range and gap.
+pub spec fn satisfies(dates: [Int], items: [Range], gaps: [Gap]) -> Bool {
   dates.size == items.size
     and gaps.size == max(items.size - 1, 0)
-    and (every i in 0..dates.size { Int.min_value() <= dates[i] <= Int.max_value() })
     and (every i in 0..items.size { items[i].allows(dates[i]) })
     and every i in 0..gaps.size { gaps[i].allows(dates[i + 1] - dates[i]) }
+}
+
+// Whether dates is a valid dating. A proof's numbers have no limit, so this says that they fit.
+pub spec fn is_valid(dates: [Int], items: [Range], gaps: [Gap]) -> Bool {
+  satisfies(dates, items, gaps)
+    and every i in 0..dates.size { Int.min_value() <= dates[i] <= Int.max_value() }
+}
+
+// Whether some valid dating gives this date to the item at this position.
+pub spec fn is_possible(at: Int, date: Int, items: [Range], gaps: [Gap]) -> Bool {
+  any dates: List<Int> {
+    is_valid(dates, items, gaps) and 0 <= at < dates.size and dates[at] == date
+  }
 }

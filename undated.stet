@@ -6,11 +6,11 @@
 
 pub module
 
-import ./bounds { bounds_of }
-import ./clues { validate }
+import ./bounds { bounds_of, is_limited_above, is_limited_below }
+import ./clues { is_possible, is_valid, is_well_formed, validate }
 import ./conflicts
 import ./estimates { estimate }
-import ./windows { tighten }
+import ./windows { sides_are_possible, tighten }
 
 pub type Range = clues.Range
 pub type Gap = clues.Gap
@@ -32,8 +32,50 @@ pub fn date(items: [Range], gap: Gap = Gap {}) -> List<Dated>
 // Dates items, given one gap for each pair of neighbors.
 pub fn date_with_gaps(items: [Range], gaps: [Gap]) -> List<Dated>
     fails BadClue | Conflict | OutOfRange {
+  // The estimates are a valid dating, and an exact date is never altered.
+  claim if succeeds { is_valid(result.map(item => item.estimate), items, gaps) }
+  claim if succeeds {
+    every i, item in items {
+      if item.earliest is some(exact) and item.latest == exact {
+        result[i] == Dated { earliest: exact, latest: exact, estimate: exact }
+      }
+    }
+  }
+
+  // Clues that can all be right are never refused, unless a gap would let items be out of order.
+  // No valid dating is outside the bounds.
+  claim every dates: List<Int> {
+    if is_valid(dates, items, gaps) and gaps.all(gap => gap.least >= 0) {
+      succeeds and every i, item in result {
+        (item.earliest else dates[i]) <= dates[i] <= (item.latest else dates[i])
+      }
+    }
+  }
+
+  // Each finite bound is reached.
+  claim if succeeds {
+    every i, item in result {
+      (if item.earliest is some(earliest) { is_possible(i, earliest, items, gaps) })
+        and (if item.latest is some(latest) { is_possible(i, latest, items, gaps) })
+    }
+  }
+
+  // A side has a bound exactly when some clue limits it.
+  claim if succeeds {
+    every i, item in result {
+      (item.earliest is not none) == is_limited_below(i, items, gaps)
+        and (item.latest is not none) == is_limited_above(i, items, gaps)
+    }
+  }
+
+  // Each refusal tells the truth.
+  claim (fails BadClue) == not is_well_formed(items, gaps)
+  claim if fails Conflict(conflict) { conflict.is_true_of(items, gaps) }
+  claim if fails OutOfRange(report) { report.is_true_of(items, gaps) }
+
   validate(items, gaps)
   windows = tighten(items, gaps)
+  proof sides_are_possible(windows, items, gaps)
   bounds = bounds_of(windows, items, gaps)
   estimates = estimate(items, gaps, windows, bounds)
   List.filled_by(items.size, at => Dated {

@@ -4,7 +4,7 @@
 
 must not panic
 
-import ./clues { Gap, Range, is_valid, is_well_formed }
+import ./clues { Gap, Range, is_possible, is_valid, is_well_formed }
 import ./conflicts { Conflict, OutOfRange, least_total, most_total }
 
 // A range whose open sides have been closed at the ends of Int.
@@ -175,4 +175,20 @@ pub spec fn are_reachable(windows: [Window], items: [Range], gaps: [Gap]) -> Boo
 pub spec fn are_tight(windows: [Window], items: [Range], gaps: [Gap]) -> Bool {
   are_reachable(windows, items, gaps)
     and every i in 0..gaps.size { leads_into(windows[i], gaps[i], windows[i + 1]) }
+}
+
+// The lows together are a valid dating, and so are the highs.
+pub proof fn sides_are_possible(windows: [Window], items: [Range], gaps: [Gap]) {
+  require are_tight(windows, items, gaps)
+  claim every i, window in windows {
+    is_possible(i, window.low, items, gaps) and is_possible(i, window.high, items, gaps)
+  }
+
+  dates_are_possible(windows.map(window => window.low), items, gaps)
+  dates_are_possible(windows.map(window => window.high), items, gaps)
+}
+
+proof fn dates_are_possible(dates: [Int], items: [Range], gaps: [Gap]) {
+  require is_valid(dates, items, gaps), dates.size <= 1 << 48
+  claim every i, date in dates { is_possible(i, date, items, gaps) }
 }
