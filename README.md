@@ -1,3 +1,83 @@
 # undated
 Gives every item in an ordered list its earliest and latest possible date, from a few dated
-neighbors, spacing limits and partial clues, and then estimates a date within those bounds.
+neighbors, spacing limits and partial clues, and then estimates a date within those bounds. It suits
+a box of letters, a roll of photographs or the layers of a dig.
+
+Add it to a Stet project with `stet add PATH/TO/THIS/FOLDER local/undated`.
+
+```stet
+import local/undated { Dated, Gap, Range }
+
+test "four letters, written at most 4 years apart" {
+  letters = [Range.exactly(1850), Range.unknown(), Range.between(1850, 1859), Range.exactly(1859)]
+  dated = undated.date(letters, Gap { most: 4 })
+  expect dated[1] == Dated { earliest: 1851, latest: 1854, estimate: 1853 }
+  expect dated[2] == Dated { earliest: 1855, latest: 1858, estimate: 1856 }
+}
+
+test "the second gap is probably three times as long as the first" {
+  items = [Range.exactly(0), Range.unknown(), Range.exactly(40), Range.unknown()]
+  dated = undated.date_with_gaps(items, [Gap {}, Gap { weight: 3 }, Gap { least: 2 }])
+  expect dated[1].estimate == 10
+  expect dated[3] == Dated { earliest: 42, latest: none, estimate: 50 }
+}
+
+test "a conflict says which clues can't all be right" {
+  items = [Range.exactly(1850), Range.unknown(), Range.not_after(1853)]
+  expect undated.date(items, Gap { least: 2 })
+    fails undated.Conflict { reason: :too_close, first: 0, last: 2, gap_total: 4, .. }
+}
+```
+
+demo/main.stet is a whole program, which works with calendar dates and explains a conflict.
+
+## The calls
+A date is an Int in any unit, such as years, days or seconds. Items are counted from 0, gap `i` lies
+between items `i` and `i + 1`, and every limit includes its ends.
+
+| Name | What it is |
+|-|-|
+| `date(items, gap)` | Dates a list whose gaps all have the same limits. Leave out `gap` if only the order is known. |
+| `date_with_gaps(items, gaps)` | The same, with one gap for each pair of neighbors. |
+| `Range` | An item's own clue: `unknown()`, `exactly(d)`, `between(a, b)`, `not_before(d)` or `not_after(d)`. |
+| `Gap { least, most, weight }` | By default a gap is at least 0, has no most, and has a weight of 1. A weight has to be positive, which is checked at run time. |
+| `Dated { earliest, latest, estimate }` | The answer for one item. A bound is `none` if the item is unbounded on that side. |
+
+Both calls can fail in three ways, each of which prints as a sentence.
+
+| Failure | What it means |
+|-|-|
+| `Conflict` | The ranges of items `first` and `last`, and `gaps[first..last]`, can't all be right. `reason` is `:too_close` or `:too_far`, and `first_date`, `last_date` and `gap_total` are the numbers that clash. |
+| `BadClue` | A range or a gap is backward, a gap's least is negative, or there's a wrong number of gaps. |
+| `OutOfRange` | The gaps would push some date beyond what an Int can hold. |
+
+A call takes O(n log n) time. A million items took 2 to 10 seconds and about 500 MB.
+
+## How estimates are placed
+- Gaps are in proportion to their weights, as nearly as the clues allow. If a range or a gap's limit
+  holds an item back, the rest are spread evenly around it. Between two exact dates, the sum of
+  size² / weight over the gaps is as small as it can be, before the dates are rounded.
+- Where the outermost clues are ranges, a margin is left inside them, so three letters that only
+  share a year divide it into quarters.
+- Items that no clues enclose continue at the average pace of the rest. If there's no pace to go by,
+  they reach as far as they would with each gap in the middle of its limits, or at its least if it
+  has no most.
+- With no dates at all, estimates count from 0, and only mean something relative to each other.
+
+## What's proved
+A *valid dating* gives each item an Int that satisfies every range and gap. For every call of
+`date_with_gaps` that returns or fails:
+- An exact date is never altered.
+- The estimates together are a valid dating.
+- No valid dating puts an item outside its bounds, and each finite bound is reached by one.
+- A side is reported as unbounded exactly when no clue limits it, and then the item can be moved any
+  distance that way.
+- A conflict quotes the caller's own clues, and no dates can satisfy the two ranges and the gaps that
+  it names.
+- Clues that have a valid dating are never refused, unless a gap's least is negative.
+
+## What's only tested
+- Where the estimates fall among the valid datings, which is all of "How estimates are placed".
+- That a call finishes, and that placing the estimates doesn't panic. Its arithmetic and indexes are
+  checked at run time, and tested with numbers up to the ends of Int.
+- The one-line `date`, the wording of failures, and which clue a `BadClue` names.
