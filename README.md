@@ -76,8 +76,10 @@ A *valid dating* gives each item an Int that satisfies every range and gap. For 
   it names.
 - Clues that have a valid dating are never refused, unless a gap's least is negative.
 
+No call runs forever.
+
 ## What's only tested
 - Where the estimates fall among the valid datings, which is all of "How estimates are placed".
-- That a call finishes, and that placing the estimates doesn't panic. Its arithmetic and indexes are
-  checked at run time, and tested with numbers up to the ends of Int.
+- That placing the estimates doesn't panic. Its arithmetic and indexes are checked at run time, and
+  tested with numbers up to the ends of Int.
 - The one-line `date`, the wording of failures, and which clue a `BadClue` names.

@@ -72,6 +72,8 @@ fn Curve.raise_bottom(edit self, date: Int) -> Pace {
   var crossing = Pace { time: date - @bottom, weight: 0 }
   while @bends.pop_lowest_if(pace => crossing.weight <= 0 or pace.is_below(crossing))
       is some(bend) {
+    decreases @bends.lowest_first.size
+
     crossing.time += bend.sign * bend.pace.time
     crossing.weight += bend.sign * bend.pace.weight
   }
@@ -88,6 +90,8 @@ fn Curve.lower_top(edit self, date: Int) -> Pace {
   var crossing = Pace { time: date - @top, weight: 0 }
   while @bends.pop_highest_if(pace => crossing.weight <= 0 or crossing.is_below(pace))
       is some(bend) {
+    decreases @bends.highest_first.size
+
     crossing.time -= bend.sign * bend.pace.time
     crossing.weight -= bend.sign * bend.pace.weight
   }
@@ -131,6 +135,8 @@ fn pop_if(
   before: fn(Entry, Entry) -> Bool,
   is_wanted: fn(Pace) -> Bool,
 ) -> Bend? {
+  claim if result is not none { heap.size < old heap.size }
+
   while heap.peek() is some(stale) and is_taken[stale.id] {
     decreases heap.size
 

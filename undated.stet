@@ -73,6 +73,8 @@ pub fn date_with_gaps(items: [Range], gaps: [Gap]) -> List<Dated>
   claim if fails Conflict(conflict) { conflict.is_true_of(items, gaps) }
   claim if fails OutOfRange(report) { report.is_true_of(items, gaps) }
 
+  claim terminates
+
   validate(items, gaps)
   windows = tighten(items, gaps)
   proof sides_are_possible(windows, items, gaps)

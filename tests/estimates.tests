@@ -66,3 +66,10 @@ test "estimates stay within Int wherever that's possible" {
   expect estimates([unknown; 3], Gap { least: top }) == [-top, 0, top]
   expect estimates([on(0), on(top - 2), unknown, unknown]) == [0, top - 2, top - 1, top]
 }
+
+test "a long list is spaced in good time, even if every item is held back by its range" {
+  count = 20_000
+  var items = List.filled_by(count, at => Range.between(0, at * at))
+  items.push(on(count * count))
+  expect estimates(items) == List.filled_by(count + 1, at => at * at)
+}
