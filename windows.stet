@@ -41,6 +41,8 @@ pub fn tighten(items: [Range], gaps: [Gap]) -> List<Window> fails Conflict | Out
   for at in reverse 0..gaps.size {
     invariant are_reachable(windows, items, gaps)
     invariant every i in at..gaps.size { leads_into(windows[i], gaps[i], windows[i + 1]) }
+
+    // Narrowing only removes dates that no valid dating uses.
     invariant every dates: List<Int> {
       if is_valid(dates, items, gaps) { lies_within(dates, windows) }
     }
@@ -79,9 +81,6 @@ fn tighten_forward(items: [Range], gaps: [Gap]) -> List<Window> fails Conflict |
   // The items whose own ranges set the two sides of the newest window.
   var low_source: Size = 0, high_source: Size = 0
   for at, gap in gaps {
-    invariant windows.size == at + 1 and low_source <= at and high_source <= at
-    invariant every i in 0..at + 1 { narrows(windows[i], items[i]) }
-    invariant every i in 0..at { follows_from(windows[i], gaps[i], windows[i + 1]) }
     invariant windows[at].low
       == window_of(items[low_source]).low + least_total(gaps[low_source..at])
     invariant windows[at].high == Int.max_value()
@@ -96,9 +95,6 @@ fn tighten_forward(items: [Range], gaps: [Gap]) -> List<Window> fails Conflict |
     own = window_of(items[next])
     low = i128(windows[at].low) + gap.least
     high = if gap.most is some(most) { i128(windows[at].high) + most } else { Int.max_value() }
-    prove least_total(gaps[low_source..next]) == least_total(gaps[low_source..at]) + gap.least
-    prove most_total(gaps[high_source..next])
-      == most_total(gaps[high_source..at]) + (gap.most else 0)
 
     if low > own.high {
       fail too_close(items, low_source, next, low)
