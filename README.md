@@ -74,6 +74,7 @@ A *valid dating* gives each item an Int that satisfies every range and gap. For 
   distance that way.
 - A conflict quotes the caller's own clues, and no dates can satisfy the two ranges and the gaps that
   it names.
+- A `BadClue` names the first clue that makes no sense, and what's wrong with it.
 - Clues that have a valid dating are never refused, unless a gap's least is negative.
 
 No call runs forever.
@@ -82,4 +83,4 @@ No call runs forever.
 - Where the estimates fall among the valid datings, which is all of "How estimates are placed".
 - That placing the estimates doesn't panic. Its arithmetic and indexes are checked at run time, and
   tested with numbers up to the ends of Int.
-- The one-line `date`, the wording of failures, and which clue a `BadClue` names.
+- The one-line `date`, and the wording of failures.

@@ -31,6 +31,7 @@ pub BadClue is Shown {
 
 pub fn validate(items: [Range], gaps: [Gap]) fails BadClue {
   claim succeeds == is_well_formed(items, gaps)
+  claim if fails problem { problem.is_first_in(items, gaps) }
 
   if gaps.size != max(items.size - 1, 0) { fail :wrong_gap_count }
   for at, item in items {
@@ -54,13 +55,33 @@ pub spec fn Gap.allows(self, size: Int) -> Bool {
   @least <= size and (if @most is some(most) { size <= most } else { true })
 }
 
+spec fn Range.makes_sense(self) -> Bool {
+  if @earliest is some(earliest) { @allows(earliest) } else { true }
+}
+
+pub spec fn Gap.makes_sense(self) -> Bool { @least >= 0 and @allows(@least) }
+
 // There's a gap for each pair of neighbors, and each clue could be met if it were the only one.
 pub spec fn is_well_formed(items: [Range], gaps: [Gap]) -> Bool {
   gaps.size == max(items.size - 1, 0)
-    and (every item in items {
-      if item.earliest is some(earliest) { item.allows(earliest) }
-    })
-    and every gap in gaps { gap.least >= 0 and gap.allows(gap.least) }
+    and (every item in items { item.makes_sense() })
+    and every gap in gaps { gap.makes_sense() }
+}
+
+// The named clue has that fault, and none before it has any. The number of gaps comes first, then
+// the ranges, and then the gaps.
+pub spec fn BadClue.is_first_in(self, items: [Range], gaps: [Gap]) -> Bool {
+  if gaps.size != max(items.size - 1, 0) { return self is :wrong_gap_count }
+  match self {
+    :wrong_gap_count => false
+    :backward_range(at) => items.find_where(item => not item.makes_sense()) == at
+    :negative_gap(at) => is_first_bad_gap(at, items, gaps) and gaps[at].least < 0
+    :backward_gap(at) => is_first_bad_gap(at, items, gaps) and gaps[at].least >= 0
+  }
+}
+
+spec fn is_first_bad_gap(at: Int, items: [Range], gaps: [Gap]) -> Bool {
+  items.all(item => item.makes_sense()) and gaps.find_where(gap => not gap.makes_sense()) == at
 }
 
 // Whether the dates satisfy every range and gap.

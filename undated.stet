@@ -70,6 +70,7 @@ pub fn date_with_gaps(items: [Range], gaps: [Gap]) -> List<Dated>
 
   // Each refusal tells the truth.
   claim (fails BadClue) == not is_well_formed(items, gaps)
+  claim if fails BadClue(problem) { problem.is_first_in(items, gaps) }
   claim if fails Conflict(conflict) { conflict.is_true_of(items, gaps) }
   claim if fails OutOfRange(report) { report.is_true_of(items, gaps) }
 
