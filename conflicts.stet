@@ -67,6 +67,48 @@ pub spec fn OutOfRange.is_true_of(self, items: [Range], gaps: [Gap]) -> Bool {
   (earliest is none or latest is none) and room < least_total(gaps[@first..@last])
 }
 
+// No item before last clashes with an earlier one. Of those that last clashes with, it misses first
+// by the most, and any nearer one by less.
+pub spec fn is_first_clash(first: Int, last: Int, items: [Range], gaps: [Gap]) -> Bool {
+  0 <= first < last < items.size
+    and last <= gaps.size
+    and has_no_clash_before(last, items, gaps)
+    and (every other in 0..first {
+      miss(other, last, items, gaps) <= miss(first, last, items, gaps)
+    })
+    and every other in first + 1..last {
+      miss(other, last, items, gaps) < miss(first, last, items, gaps)
+    }
+}
+
+pub spec fn has_no_clash_before(end: Int, items: [Range], gaps: [Gap]) -> Bool {
+  every last in 0..end {
+    every first in 0..last { miss(first, last, items, gaps) <= 0 }
+  }
+}
+
+// How far outside the last item's range the gaps carry the first item's. The two clash if this is
+// positive. An open side counts as an end of Int, so this covers OutOfRange too.
+pub spec fn miss(first: Int, last: Int, items: [Range], gaps: [Gap]) -> Int {
+  too_late = soonest(first, last, items, gaps) - (items[last].latest else Int.max_value())
+  if not has_furthest(first, last, items, gaps) { return too_late }
+  max(too_late, (items[last].earliest else Int.min_value()) - furthest(first, last, items, gaps))
+}
+
+// The earliest date that the first item's range and the gaps between them leave for the last.
+pub spec fn soonest(first: Int, last: Int, items: [Range], gaps: [Gap]) -> Int {
+  (items[first].earliest else Int.min_value()) + least_total(gaps[first..last])
+}
+
+// The latest such date, which is only meaningful if has_furthest.
+pub spec fn furthest(first: Int, last: Int, items: [Range], gaps: [Gap]) -> Int {
+  (items[first].latest else 0) + most_total(gaps[first..last])
+}
+
+pub spec fn has_furthest(first: Int, last: Int, items: [Range], gaps: [Gap]) -> Bool {
+  items[first].latest is not none and every i in first..last { gaps[i].most is not none }
+}
+
 pub spec fn least_total(gaps: [Gap]) -> Int { gaps.sum(gap => gap.least) }
 
 // This is only meaningful if every gap has a most.

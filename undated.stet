@@ -8,7 +8,7 @@ pub module
 
 import ./bounds { bounds_of, is_limited_above, is_limited_below }
 import ./clues { is_possible, is_valid, is_well_formed, validate }
-import ./conflicts
+import ./conflicts { is_first_clash }
 import ./estimates { estimate }
 import ./windows { sides_are_possible, tighten }
 
@@ -73,6 +73,10 @@ pub fn date_with_gaps(items: [Range], gaps: [Gap]) -> List<Dated>
   claim if fails BadClue(problem) { problem.is_first_in(items, gaps) }
   claim if fails Conflict(conflict) { conflict.is_true_of(items, gaps) }
   claim if fails OutOfRange(report) { report.is_true_of(items, gaps) }
+
+  // Of several clashes, the first is named.
+  claim if fails Conflict(conflict) { is_first_clash(conflict.first, conflict.last, items, gaps) }
+  claim if fails OutOfRange(report) { is_first_clash(report.first, report.last, items, gaps) }
 
   claim terminates
 

@@ -5,7 +5,10 @@
 must not panic
 
 import ./clues { Gap, Range, is_possible, is_valid, is_well_formed }
-import ./conflicts { Conflict, OutOfRange, least_total, most_total }
+import ./conflicts {
+  Conflict, OutOfRange, furthest, has_furthest, has_no_clash_before, is_first_clash, least_total,
+  most_total, soonest,
+}
 
 // A range whose open sides have been closed at the ends of Int.
 pub data Window { low: Int, high: Int }
@@ -36,6 +39,8 @@ pub fn tighten(items: [Range], gaps: [Gap]) -> List<Window> fails Conflict | Out
 
   claim if fails Conflict(conflict) { conflict.is_true_of(items, gaps) }
   claim if fails OutOfRange(report) { report.is_true_of(items, gaps) }
+  claim if fails Conflict(conflict) { is_first_clash(conflict.first, conflict.last, items, gaps) }
+  claim if fails OutOfRange(report) { is_first_clash(report.first, report.last, items, gaps) }
 
   var windows = tighten_forward(items, gaps)
   for at in reverse 0..gaps.size {
@@ -74,6 +79,8 @@ fn tighten_forward(items: [Range], gaps: [Gap]) -> List<Window> fails Conflict |
 
   claim if fails Conflict(conflict) { conflict.is_true_of(items, gaps) }
   claim if fails OutOfRange(report) { report.is_true_of(items, gaps) }
+  claim if fails Conflict(conflict) { is_first_clash(conflict.first, conflict.last, items, gaps) }
+  claim if fails OutOfRange(report) { is_first_clash(report.first, report.last, items, gaps) }
 
   if items.is_empty() { return [] }
   var windows: List<Window> = [window_of(items[0])]
@@ -90,6 +97,19 @@ fn tighten_forward(items: [Range], gaps: [Gap]) -> List<Window> fails Conflict |
     invariant every dates: List<Int> {
       if is_valid(dates, items, gaps) { lies_within(dates, windows) }
     }
+
+    // No item limits the newest window more than its sources do, and no nearer one does as much.
+    invariant every i in 0..at + 1 {
+      soonest(i, at, items, gaps) + (if i > low_source { 1 } else { 0 }) <= windows[at].low
+    }
+
+    invariant every i in 0..at + 1 {
+      if has_furthest(i, at, items, gaps) {
+        furthest(i, at, items, gaps) - (if i > high_source { 1 } else { 0 }) >= windows[at].high
+      }
+    }
+
+    invariant has_no_clash_before(at + 1, items, gaps)
 
     next = at + 1
     own = window_of(items[next])

@@ -1,6 +1,6 @@
 // Which clues a refusal names, when there are several that it could.
 
-import undated { BadClue, Gap, Range }
+import undated { BadClue, Conflict, Gap, Range }
 
 const unknown = Range.unknown()
 
@@ -33,4 +33,67 @@ test wording {
   :backward_range(3) => "item 3's earliest date is after its latest"
   :negative_gap(4)   => "gap 4's least size is negative, but the items are in order"
   :backward_gap(5)   => "gap 5's least size is more than its most"
+}
+
+type Few = Int where 0 <= it <= 2
+
+// An item's range, and the gap after it. The numbers are small so that ties are common.
+type Sample { date: Int where 0 <= it <= 6, earlier: Few?, later: Few?, least: Few, longer: Few? }
+
+// Lists every conflict between two items.
+fn all_conflicts(items: [Range], gaps: [Gap]) -> List<Conflict> {
+  var found = List<Conflict>()
+  for first, from in items {
+    for last in first + 1..items.size {
+      between = gaps[first..last]
+      if from.earliest is some(first_date) and items[last].latest is some(last_date) {
+        gap_total = between.sum(gap => gap.least)
+        if last_date - first_date < gap_total {
+          found.push(Conflict { reason: :too_close, first, last, first_date, last_date, gap_total })
+        }
+      }
+
+      if from.latest is some(first_date) and items[last].earliest is some(last_date) {
+        mosts = between.filter_map(gap => gap.most)
+        gap_total = mosts.sum()
+        if mosts.size == between.size and last_date - first_date > gap_total {
+          found.push(Conflict { reason: :too_far, first, last, first_date, last_date, gap_total })
+        }
+      }
+    }
+  }
+
+  found
+}
+
+test "the conflict that's named ends first, misses by the most, and is nearest" (
+  samples: [Sample; 6],
+) {
+  items = samples[..].map(sample => Range {
+    earliest: sample.earlier.map(room => sample.date - room),
+    latest: sample.later.map(room => sample.date + room),
+  })
+
+  gaps = samples[..5].map(sample => Gap {
+    least: sample.least,
+    most: sample.longer.map(room => sample.least + room),
+  })
+
+  ranked = all_conflicts(items, gaps).sorted_by(conflict => {
+    miss = (conflict.last_date - conflict.first_date - Int(conflict.gap_total)).abs()
+    (conflict.last, -miss, -conflict.first)
+  })
+
+  if ranked.first() is some(expected) {
+    expect undated.date_with_gaps(items, gaps) fails Conflict(named) and named == expected
+  } else {
+    expect undated.date_with_gaps(items, gaps) succeeds
+  }
+}
+
+test "running past an end of Int hides a later conflict, but not an earlier one" {
+  (top, zero) = (Range.exactly(Int.max_value()), Range.exactly(0))
+  gap = Gap { least: 1 }
+  expect undated.date([top, unknown, zero], gap) fails undated.OutOfRange { first: 0, last: 1 }
+  expect undated.date([zero, zero, top, unknown], gap) fails Conflict { first: 0, last: 1, .. }
 }
