@@ -24,6 +24,7 @@ A *valid dating* gives each item an Int that satisfies every range and gap.
 ## Other rules
 - A gap whose least size is negative is refused, even if the clues could all be met, since it says
   that the items may be out of order.
+- `date` ignores its gap if there are fewer than two items, even if that gap makes no sense.
 - Of several bad clues, the first is named: a wrong number of gaps, then the ranges in order, and then
   the gaps. A gap that's both negative and backward is called negative. Any bad clue hides a conflict.
 - Of several conflicts, the one whose later item comes first is named. Its other item is the one

@@ -79,10 +79,11 @@ A *valid dating* gives each item an Int that satisfies every range and gap. For 
 - A `BadClue` names the first clue that makes no sense, and what's wrong with it.
 - Clues that have a valid dating are never refused, unless a gap's least is negative.
 
-No call runs forever.
+`date` answers and refuses exactly as `date_with_gaps` does with that gap between each pair, and
+each way to write a `Range` allows the dates that its name says. No call runs forever.
 
 ## What's only tested
 - Where the estimates fall among the valid datings, which is all of "How estimates are placed".
 - That placing the estimates doesn't panic. Its arithmetic and indexes are checked at run time, and
   tested with numbers up to the ends of Int.
-- The one-line `date`, and the wording of failures.
+- The wording of failures.

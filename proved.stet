@@ -5,6 +5,17 @@ import ./clues { Gap, Range, satisfies }
 import ./conflicts { Conflict, least_total, most_total }
 import ./undated { Dated, date_with_gaps }
 
+// Each way to write a range allows the dates that its name says.
+pub proof fn ranges_mean_what_they_say(a: Int, b: Int, date: Int) {
+  require Int.min_value() <= a <= Int.max_value(), Int.min_value() <= b <= Int.max_value()
+
+  claim Range.unknown().allows(date)
+  claim Range.exactly(a).allows(date) == (date == a)
+  claim Range.between(a, b).allows(date) == (a <= date <= b)
+  claim Range.not_before(a).allows(date) == (date >= a)
+  claim Range.not_after(b).allows(date) == (date <= b)
+}
+
 // The items that are reported as unbounded on a side can be moved any distance that way.
 pub proof fn unbounded_items_move_freely(items: [Range], gaps: [Gap], distance: Int) {
   require distance >= 0

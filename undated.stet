@@ -26,6 +26,19 @@ pub data Dated { earliest: Int?, latest: Int?, estimate: Int }
 // Dates items whose gaps all have the same limits. By default they're only known to be in order.
 pub fn date(items: [Range], gap: Gap = Gap {}) -> List<Dated>
     fails BadClue | Conflict | OutOfRange {
+  spec gaps = range_list(1, items.size).map(_ => gap)
+
+  // It answers and refuses just as date_with_gaps does, so all that's claimed there holds here.
+  claim if date_with_gaps(items, gaps) returns dated { succeeds and result == dated }
+  claim if date_with_gaps(items, gaps) fails expected { fails problem and problem == expected }
+
+  // Every pair of neighbors keeps to the gap, and the caller is never blamed for the number of
+  // gaps.
+  claim if succeeds { is_valid(result.map(item => item.estimate), items, gaps) }
+  claim never fails :wrong_gap_count
+
+  claim terminates
+
   date_with_gaps(items, List.filled(max(items.size - 1, 0), gap))
 }
 

@@ -97,3 +97,8 @@ test "running past an end of Int hides a later conflict, but not an earlier one"
   expect undated.date([top, unknown, zero], gap) fails undated.OutOfRange { first: 0, last: 1 }
   expect undated.date([zero, zero, top, unknown], gap) fails Conflict { first: 0, last: 1, .. }
 }
+
+test "a shared gap is only checked if there's a pair of neighbors for it to lie between" {
+  expect undated.date([unknown; 2], Gap { least: -1 }) fails :negative_gap(0)
+  expect undated.date([unknown], Gap { least: -1 }) succeeds
+}
