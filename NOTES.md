@@ -30,4 +30,9 @@ A *valid dating* gives each item an Int that satisfies every range and gap.
 - Of several conflicts, the one whose later item comes first is named. Its other item is the one
   that it misses by the most, and on a tie the nearest.
 - Running past an end of Int is found in that same order, so it can hide a conflict.
-- An estimate that's spaced halfway between two whole dates takes the earlier one.
+- An estimate that's spaced halfway between two whole dates takes the earlier one. That holds before
+  the first clue and beyond the last too, so exactly 1850, unknown, exactly 1855, unknown gives 1852
+  and 1857.
+- Beyond the clues, the outermost item is placed first, by adding up the gaps and rounding once. If
+  an item on the way would be rounded to a date outside its bounds, the count starts again from that
+  bound. The items on the way are then spaced between the two whole dates, as if both were exact.

@@ -4,7 +4,7 @@
 // latest, so clues enclose it. It's spaced first, and the tails on each side continue at its pace.
 
 import ./clues { Gap, Range, is_valid }
-import ./pace { Length, Pace, standstill }
+import ./pace { Direction, Length, Pace, half }
 import ./spacing { spread }
 import ./windows { Window, are_tight }
 
@@ -86,11 +86,6 @@ fn spread_trailing(start: Int, pace: Pace?, windows: [Window], gaps: [Gap]) -> L
   spread(start, end, windows[..windows.size - 1], gaps) + [end]
 }
 
-table Direction | sign: Int {
-  backward      | -1
-  forward       | 1
-}
-
 // Walks outward from the core across each gap and into each window, and returns the last date.
 // A core of one item has no pace, so then each gap takes the middle of its limits, or its least.
 fn extrapolate(
@@ -100,16 +95,12 @@ fn extrapolate(
   windows: [Window],
   gaps: [Gap],
 ) -> Int {
-  pace = core_pace else standstill
+  pace = core_pace else half
   var date = from, anchor = from, from_anchor = Length {}
   for at, gap in gaps {
-    if core_pace is none {
-      from_anchor.fixed += midpoint(gap.least, gap.most else gap.least)
-    } else {
-      from_anchor.add(gap, pace)
-    }
+    if core_pace is none { from_anchor.add_middle(gap) } else { from_anchor.add(gap, pace) }
 
-    wanted = anchor + direction.sign * from_anchor.rounded(pace)
+    wanted = from_anchor.date_from(anchor, direction, pace)
     date = windows[at].nearest(wanted)
     if date != wanted {
       anchor = date

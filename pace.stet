@@ -10,6 +10,7 @@ const beyond_any_gap: i128 = 1 << 64
 pub data Pace { time: i128, weight: i128 }
 
 pub const standstill = Pace { time: 0, weight: 1 }
+pub const half = Pace { time: 1, weight: 2 }
 
 pub fn Pace.is_below(self, other: Pace) -> Bool {
   // If this is too far from 0 for an i128, then its sign settles the matter.
@@ -41,8 +42,25 @@ pub fn Length.add(edit self, gap: Gap, pace: Pace) {
   }
 }
 
-// The nearest whole length, at the pace at which its gaps were added.
-pub fn Length.rounded(self, pace: Pace) -> i128 {
-  share = pace.time.mul_div(@weight, pace.weight, :half_up) else panic("no gap exceeds 2^64")
+// Adds a gap at the middle of its limits, or at its least if it has no most. It's counted in
+// halves, so the length has to be rounded at the pace `half`.
+pub fn Length.add_middle(edit self, gap: Gap) {
+  @weight += i128(gap.least) + (gap.most else gap.least)
+}
+
+// Which way a length is measured from a known date.
+pub type Direction = backward | forward
+
+// The whole date that's nearest to this far from the anchor, or the earlier one on a tie. The pace
+// is the one at which the length's gaps were added.
+pub fn Length.date_from(self, anchor: Int, direction: Direction, pace: Pace) -> i128 {
+  match direction {
+    :backward => anchor - @rounded(pace, :half_up)
+    :forward => anchor + @rounded(pace, :half_down)
+  }
+}
+
+fn Length.rounded(self, pace: Pace, rounding: Round) -> i128 {
+  share = pace.time.mul_div(@weight, pace.weight, rounding) else panic("no gap exceeds 2^64")
   @fixed + share
 }

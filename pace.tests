@@ -17,5 +17,5 @@ test "a length keeps each gap within its limits, and is rounded once" {
     length.add(gap, third)
   }
 
-  expect length.rounded(third) == 111
+  expect length.date_from(0, :forward, third) == 111
 }

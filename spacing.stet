@@ -25,7 +25,7 @@ pub fn spread(start: Int, end: Int, windows: [Window], gaps: [Gap]) -> List<Int>
   var anchor = end, to_anchor = Length {}
   for at in reverse 0..windows.size {
     to_anchor.add(gaps[at + 1], pace)
-    dates[at] = Int(anchor - to_anchor.rounded(pace))
+    dates[at] = Int(to_anchor.date_from(anchor, :backward, pace))
     if limits[at].passed_by(pace) is some(limit) {
       pace = limit
       anchor = dates[at]

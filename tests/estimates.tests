@@ -43,6 +43,18 @@ test "a pace of less than one unit isn't rounded away" {
   expect weighted([on(0), on(1), unknown, unknown, unknown], [3, 1, 1, 1]) == [0, 1, 1, 2, 2]
 }
 
+test "halfway between two dates is the earlier one, beyond the clues too" {
+  expect estimates([unknown, on(1850), unknown, on(1855), unknown])
+    == [1847, 1850, 1852, 1855, 1857]
+  expect estimates([unknown, on(-10), unknown, on(-5), unknown]) == [-13, -10, -8, -5, -3]
+  expect estimates([Range.between(-3, 0)]) == [-2]
+  expect estimates([unknown, on(100), unknown], Gap { least: 2, most: 5 }) == [96, 100, 103]
+}
+
+test "the middles of the gaps' limits are added up before they're rounded" {
+  expect estimates([on(0), unknown, unknown, unknown, unknown], Gap { most: 1 }) == [0, 0, 1, 1, 2]
+}
+
 test "items are spaced evenly up to a one-sided clue" {
   expect estimates([unknown, Range.not_after(50), unknown, on(100), on(101)])
     == [49, 50, 75, 100, 101]
