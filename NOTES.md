@@ -30,6 +30,11 @@ A *valid dating* gives each item an Int that satisfies every range and gap.
 - Of several conflicts, the one whose later item comes first is named. Its other item is the one
   that it misses by the most, and on a tie the nearest.
 - Running past an end of Int is found in that same order, so it can hide a conflict.
+- The margin inside an outermost range counts as one more gap, with the weight of the gap beside it.
+- Clues *enclose* the items from the first that has an earliest date to the last that has a latest.
+  The average pace is the time between those two items' estimates, over the weights between them.
+- If fewer than two items are enclosed, the rest are counted from the first with an earliest date, or
+  else the last with a latest. It's placed in the middle of its bounds, or at its only bound.
 - An estimate that's spaced halfway between two whole dates takes the earlier one. That holds before
   the first clue and beyond the last too, so exactly 1850, unknown, exactly 1855, unknown gives 1852
   and 1857.

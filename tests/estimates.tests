@@ -27,6 +27,10 @@ test "items that share a range divide it, and keep off its edges" {
   expect estimates([Range.not_after(999), year, year, year]) == [0, 91, 182, 273]
 }
 
+test "each margin weighs as much as the gap beside it" {
+  expect weighted([Range.between(0, 100); 3], [3, 2]) == [30, 60, 80]
+}
+
 test "a range moves the estimates only as far as it has to" {
   expect estimates([on(0), unknown, Range.between(55, 90), on(90)]) == [0, 30, 60, 90]
   expect estimates([on(0), unknown, Range.between(80, 90), on(90)]) == [0, 40, 80, 90]
