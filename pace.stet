@@ -1,21 +1,62 @@
 // Exact arithmetic for sharing out a span of time by weight.
+//
+// Claims have no fractions, so they multiply each date or length at a pace by that pace's weight.
+// Such a number is called *scaled*.
+
+must not panic
 
 import ./clues { Gap }
 
 // No two dates are this far apart, so it can stand for the most of a gap that has none.
-const beyond_any_gap: i128 = 1 << 64
+pub const beyond_any_gap: i128 = 1 << 64
 
-// An amount of time for each unit of weight, as a fraction whose weight is positive. At a given
-// pace, a gap's size is the pace times its weight, or else the nearest size that it allows.
-pub data Pace { time: i128, weight: i128 }
+// An amount of time for each unit of weight, as a fraction. At a given pace, a gap's size is the
+// pace times its weight, or else the nearest size that it allows.
+pub data Pace { time: i128, weight: i128 } where weight >= 1
 
 pub const standstill = Pace { time: 0, weight: 1 }
 pub const half = Pace { time: 1, weight: 2 }
 
+// How far this pace is above the other, times both of their weights.
+pub spec fn Pace.lead(self, other: Pace) -> Int { @time * other.weight - other.time * @weight }
+
 pub fn Pace.is_below(self, other: Pace) -> Bool {
-  // If this is too far from 0 for an i128, then its sign settles the matter.
-  scaled = @time.mul_div(other.weight, @weight, :floor) else return @time < 0
-  scaled < other.time
+  claim result == (@lead(other) < 0)
+
+  if @is_small() and other.is_small() { return @time * other.weight < other.time * @weight }
+
+  // Those products may not fit, so the whole parts are compared first, and then what's left.
+  (whole, rest) = @split()
+  (other_whole, other_rest) = other.split()
+  proof parts_compare(self, whole, rest, other, other_whole, other_rest)
+  if whole != other_whole { return whole < other_whole }
+  (other.weight.mul_div(rest, @weight, :floor) else never) < other_rest
+}
+
+fn Pace.is_small(self) -> Bool { -(1 << 66) <= @time <= 1 << 66 and @weight <= 1 << 60 }
+
+fn Pace.split(self) -> (i128, i128) {
+  claim @splits_into(result.0, result.1)
+
+  (@time.floor_div(@weight), @time.floor_mod(@weight))
+}
+
+spec fn Pace.splits_into(self, whole: Int, rest: Int) -> Bool {
+  @time == whole * @weight + rest and 0 <= rest < @weight
+}
+
+proof fn parts_compare(a: Pace, a_whole: Int, a_rest: Int, b: Pace, b_whole: Int, b_rest: Int) {
+  require a.splits_into(a_whole, a_rest), b.splits_into(b_whole, b_rest)
+  claim (a.lead(b) < 0)
+    == if a_whole == b_whole { a_rest * b.weight < b_rest * a.weight } else { a_whole < b_whole }
+
+  prove a.lead(b)
+    == (a_whole - b_whole) * (a.weight * b.weight) + a_rest * b.weight - b_rest * a.weight
+  prove 0 <= a_rest * b.weight < a.weight * b.weight
+  prove 0 <= b_rest * a.weight < a.weight * b.weight
+
+  if a_whole < b_whole { mul_monotonic(a_whole - b_whole, -1, a.weight * b.weight) }
+  if a_whole > b_whole { mul_monotonic(1, a_whole - b_whole, a.weight * b.weight) }
 }
 
 // The pace at which a gap starts to grow.
@@ -28,11 +69,36 @@ pub fn most_size(gap: Gap) -> i128 {
   if gap.most is some(most) { most } else { beyond_any_gap }
 }
 
+// A gap's scaled size at this pace.
+pub spec fn Pace.size_of(self, gap: Gap) -> Int {
+  min(max(@time * gap.weight, gap.least * @weight), most_size(gap) * @weight)
+}
+
+// Whether date is the whole date nearest to a scaled one, or the earlier one on a tie.
+pub spec fn Pace.rounds_to(self, scaled: Int, date: Int) -> Bool {
+  -@weight < 2 * (scaled - date * @weight) <= @weight
+}
+
 // A fixed time, plus a weight's share at some pace. Keeping them apart lets a run of gaps be
 // rounded once, so that errors don't build up along it.
 pub data Length { fixed: i128 = 0, weight: i128 = 0 }
 
+pub spec fn Length.scaled(self, pace: Pace) -> Int { @fixed * pace.weight + @weight * pace.time }
+
+// No part of it is more than this many gaps could add up to, so it's far from overflowing.
+pub spec fn Length.is_within(self, count: Int, pace: Pace) -> Bool {
+  0 <= @fixed <= count * beyond_any_gap
+    and 0 <= @weight <= count * beyond_any_gap
+    and 0 <= @weight * pace.time <= count * beyond_any_gap * pace.weight
+}
+
 pub fn Length.add(edit self, gap: Gap, pace: Pace) {
+  proved require gap.makes_sense() and @is_within(1 << 56, pace)
+  claim @scaled(pace) == (old self).scaled(pace) + pace.size_of(gap)
+  claim every count: Size {
+    if (old self).is_within(count, pace) { @is_within(count + 1, pace) }
+  }
+
   if pace.is_below(at_least_size(gap)) {
     @fixed += gap.least
   } else if at_most_size(gap).is_below(pace) {
@@ -45,22 +111,45 @@ pub fn Length.add(edit self, gap: Gap, pace: Pace) {
 // Adds a gap at the middle of its limits, or at its least if it has no most. It's counted in
 // halves, so the length has to be rounded at the pace `half`.
 pub fn Length.add_middle(edit self, gap: Gap) {
+  proved require gap.makes_sense() and @is_within(1 << 56, half)
+
   @weight += i128(gap.least) + (gap.most else gap.least)
 }
 
 // Which way a length is measured from a known date.
 pub type Direction = backward | forward
 
+pub spec fn Direction.sign(self) -> Int {
+  if self is :forward { 1 } else { -1 }
+}
+
 // The whole date that's nearest to this far from the anchor, or the earlier one on a tie. The pace
 // is the one at which the length's gaps were added.
 pub fn Length.date_from(self, anchor: Int, direction: Direction, pace: Pace) -> i128 {
+  proved require @is_within(1 << 56, pace)
+  claim pace.rounds_to(anchor * pace.weight + direction.sign() * @scaled(pace), result)
+
+  (whole, rest) = pace.split()
+  prove 0 <= @weight * whole <= 1 << 120 by { share_is_small(pace, whole, rest, @weight) }
+  base = @fixed + @weight * whole
+  prove @scaled(pace) == base * pace.weight + @weight * rest
   match direction {
-    :backward => anchor - @rounded(pace, :half_up)
-    :forward => anchor + @rounded(pace, :half_down)
+    :backward => anchor - base - (@weight.mul_div(rest, pace.weight, :half_up) else never)
+    :forward => anchor + base + (@weight.mul_div(rest, pace.weight, :half_down) else never)
   }
 }
 
-fn Length.rounded(self, pace: Pace, rounding: Round) -> i128 {
-  share = pace.time.mul_div(@weight, pace.weight, rounding) else panic("no gap exceeds 2^64")
-  @fixed + share
+proof fn share_is_small(pace: Pace, whole: Int, rest: Int, weight: Int) {
+  require pace.splits_into(whole, rest),
+    weight >= 0,
+    0 <= weight * pace.time <= (1 << 120) * pace.weight
+  claim 0 <= weight * whole <= 1 << 120
+
+  prove weight * pace.time == weight * whole * pace.weight + weight * rest
+  prove weight * rest >= 0
+
+  if weight > 0 {
+    prove pace.time >= 0
+    prove whole >= 0
+  }
 }

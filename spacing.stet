@@ -52,6 +52,12 @@ type Curve { bottom: i128, top: i128, bends: Bends = Bends {} }
 // At this pace the curve's slope changes by sign * pace.weight, so the fraction mustn't be reduced.
 type Bend { pace: Pace, sign: Int }
 
+// The pace at which one of the curve's lines would reach some date. Unlike a Pace, it has no weight
+// while the line is flat.
+type Crossing { time: i128, weight: i128 = 0 }
+
+fn Crossing.pace(self) -> Pace { Pace { time: @time, weight: @weight } }
+
 // Moves on to the next item.
 fn Curve.advance(edit self, gap: Gap, window: Window) -> PaceLimits {
   @bottom += gap.least
@@ -68,9 +74,8 @@ fn Curve.advance(edit self, gap: Gap, window: Window) -> PaceLimits {
 fn Curve.raise_bottom(edit self, date: Int) -> Pace {
   require @bottom < date <= @top
 
-  // The pace at which the current line would reach date. It has no weight while the line is flat.
-  var crossing = Pace { time: date - @bottom, weight: 0 }
-  while @bends.pop_lowest_if(pace => crossing.weight <= 0 or pace.is_below(crossing))
+  var crossing = Crossing { time: date - @bottom }
+  while @bends.pop_lowest_if(pace => crossing.weight <= 0 or pace.is_below(crossing.pace()))
       is some(bend) {
     decreases @bends.lowest_first.size
 
@@ -79,16 +84,16 @@ fn Curve.raise_bottom(edit self, date: Int) -> Pace {
   }
 
   @bottom = date
-  @bends.add(Bend { pace: crossing, sign: 1 })
-  crossing
+  @bends.add(Bend { pace: crossing.pace(), sign: 1 })
+  crossing.pace()
 }
 
 // Flattens the part of the curve that's above date, and returns the pace at which that part starts.
 fn Curve.lower_top(edit self, date: Int) -> Pace {
   require @bottom <= date < @top
 
-  var crossing = Pace { time: date - @top, weight: 0 }
-  while @bends.pop_highest_if(pace => crossing.weight <= 0 or crossing.is_below(pace))
+  var crossing = Crossing { time: date - @top }
+  while @bends.pop_highest_if(pace => crossing.weight <= 0 or crossing.pace().is_below(pace))
       is some(bend) {
     decreases @bends.highest_first.size
 
@@ -97,8 +102,8 @@ fn Curve.lower_top(edit self, date: Int) -> Pace {
   }
 
   @top = date
-  @bends.add(Bend { pace: crossing, sign: -1 })
-  crossing
+  @bends.add(Bend { pace: crossing.pace(), sign: -1 })
+  crossing.pace()
 }
 
 // A priority queue with two ends. Each bend is in both heaps, and once one heap has given it up,
