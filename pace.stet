@@ -20,6 +20,14 @@ pub const half = Pace { time: 1, weight: 2 }
 // How far this pace is above the other, times both of their weights.
 pub spec fn Pace.lead(self, other: Pace) -> Int { @time * other.weight - other.time * @weight }
 
+pub proof fn order_is_transitive(a: Pace, b: Pace, c: Pace) {
+  claim if a.lead(b) <= 0 and b.lead(c) <= 0 { a.lead(c) <= 0 }
+  claim if a.lead(b) < 0 and b.lead(c) <= 0 { a.lead(c) < 0 }
+  claim if a.lead(b) <= 0 and b.lead(c) < 0 { a.lead(c) < 0 }
+
+  prove a.lead(c) * b.weight == a.lead(b) * c.weight + b.lead(c) * a.weight
+}
+
 pub fn Pace.is_below(self, other: Pace) -> Bool {
   claim result == (@lead(other) < 0)
 

@@ -5,6 +5,7 @@
 // of its window. A forward pass finds the paces at which each item would be pressed, and a backward
 // pass then follows the pace from the end. It takes O(n log n) time.
 
+import ./bends { Bend, Bends, Entry }
 import ./clues { Gap }
 import ./pace { Length, Pace, at_least_size, at_most_size, most_size, standstill }
 import ./windows { Window }
@@ -47,10 +48,7 @@ fn PaceLimits.passed_by(self, pace: Pace) -> Pace? {
 
 // Where the newest item comes to rest, as a function of the pace after it. It rises from bottom to
 // top in straight lines, which meet at bends.
-type Curve { bottom: i128, top: i128, bends: Bends = Bends {} }
-
-// At this pace the curve's slope changes by sign * pace.weight, so the fraction mustn't be reduced.
-type Bend { pace: Pace, sign: Int }
+type Curve { bottom: i128, top: i128, bends: Bends = Bends() }
 
 // The pace at which one of the curve's lines would reach some date. Unlike a Pace, it has no weight
 // while the line is flat.
@@ -75,10 +73,11 @@ fn Curve.raise_bottom(edit self, date: Int) -> Pace {
   require @bottom < date <= @top
 
   var crossing = Crossing { time: date - @bottom }
-  while @bends.pop_lowest_if(pace => crossing.weight <= 0 or pace.is_below(crossing.pace()))
-      is some(bend) {
-    decreases @bends.lowest_first.size
+  while @bends.lowest() is some(Entry { id, bend })
+      and (crossing.weight <= 0 or bend.pace.is_below(crossing.pace())) {
+    decreases @bends.slots.count(slot => slot is not none)
 
+    @bends.remove(id)
     crossing.time += bend.sign * bend.pace.time
     crossing.weight += bend.sign * bend.pace.weight
   }
@@ -93,10 +92,11 @@ fn Curve.lower_top(edit self, date: Int) -> Pace {
   require @bottom <= date < @top
 
   var crossing = Crossing { time: date - @top }
-  while @bends.pop_highest_if(pace => crossing.weight <= 0 or crossing.pace().is_below(pace))
-      is some(bend) {
-    decreases @bends.highest_first.size
+  while @bends.highest() is some(Entry { id, bend })
+      and (crossing.weight <= 0 or crossing.pace().is_below(bend.pace)) {
+    decreases @bends.slots.count(slot => slot is not none)
 
+    @bends.remove(id)
     crossing.time -= bend.sign * bend.pace.time
     crossing.weight -= bend.sign * bend.pace.weight
   }
@@ -104,52 +104,4 @@ fn Curve.lower_top(edit self, date: Int) -> Pace {
   @top = date
   @bends.add(Bend { pace: crossing.pace(), sign: -1 })
   crossing.pace()
-}
-
-// A priority queue with two ends. Each bend is in both heaps, and once one heap has given it up,
-// the other discards it on reaching it.
-type Bends {
-  lowest_first: Heap<Entry> = Heap(),
-  highest_first: Heap<Entry> = Heap(),
-  is_taken: List<Bool> = [],
-}
-
-type Entry { id: Size, bend: Bend }
-
-fn is_lower(a: Entry, b: Entry) -> Bool { a.bend.pace.is_below(b.bend.pace) }
-fn is_higher(a: Entry, b: Entry) -> Bool { is_lower(b, a) }
-
-fn Bends.add(edit self, bend: Bend) {
-  entry = Entry { id: @is_taken.size, bend }
-  @is_taken.push(false)
-  @lowest_first.push(entry, is_lower)
-  @highest_first.push(entry, is_higher)
-}
-
-fn Bends.pop_lowest_if(edit self, is_wanted: fn(Pace) -> Bool) -> Bend? {
-  pop_if(edit @lowest_first, edit @is_taken, is_lower, is_wanted)
-}
-
-fn Bends.pop_highest_if(edit self, is_wanted: fn(Pace) -> Bool) -> Bend? {
-  pop_if(edit @highest_first, edit @is_taken, is_higher, is_wanted)
-}
-
-fn pop_if(
-  edit heap: Heap<Entry>,
-  edit is_taken: List<Bool>,
-  before: fn(Entry, Entry) -> Bool,
-  is_wanted: fn(Pace) -> Bool,
-) -> Bend? {
-  claim if result is not none { heap.size < old heap.size }
-
-  while heap.peek() is some(stale) and is_taken[stale.id] {
-    decreases heap.size
-
-    heap.pop(before)
-  }
-
-  if not is_wanted((try heap.peek()).bend.pace) { return none }
-  entry = try heap.pop(before)
-  is_taken[entry.id] = true
-  entry.bend
 }
