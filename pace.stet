@@ -77,14 +77,42 @@ pub fn most_size(gap: Gap) -> i128 {
   if gap.most is some(most) { most } else { beyond_any_gap }
 }
 
+// Whether the gap allows this scaled size.
+pub spec fn Pace.fits(self, size: Int, gap: Gap) -> Bool {
+  gap.least * @weight <= size <= most_size(gap) * @weight
+}
+
 // A gap's scaled size at this pace.
 pub spec fn Pace.size_of(self, gap: Gap) -> Int {
+  claim if gap.makes_sense() { @fits(result, gap) }
+
   min(max(@time * gap.weight, gap.least * @weight), most_size(gap) * @weight)
 }
 
 // Whether date is the whole date nearest to a scaled one, or the earlier one on a tie.
 pub spec fn Pace.rounds_to(self, scaled: Int, date: Int) -> Bool {
   -@weight < 2 * (scaled - date * @weight) <= @weight
+}
+
+// If two scaled dates are a size apart that the gap allows, so are the dates that they round to.
+pub proof fn rounding_keeps_gap(
+  pace: Pace,
+  from: Int,
+  from_date: Int,
+  to: Int,
+  to_date: Int,
+  gap: Gap,
+) {
+  require pace.rounds_to(from, from_date), pace.rounds_to(to, to_date), pace.fits(to - from, gap)
+  claim gap.least <= to_date - from_date <= most_size(gap)
+
+  if to_date - from_date < gap.least {
+    mul_monotonic(to_date - from_date + 1, gap.least, pace.weight)
+  }
+
+  if to_date - from_date > most_size(gap) {
+    mul_monotonic(most_size(gap) + 1, to_date - from_date, pace.weight)
+  }
 }
 
 // A fixed time, plus a weight's share at some pace. Keeping them apart lets a run of gaps be
