@@ -65,8 +65,11 @@ A call takes O(n log n) time. A million items took 2 to 10 seconds and about 500
 - With no dates at all, estimates count from 0, and only mean something relative to each other.
 
 ## What's proved
+Every call returns or fails. None panics or runs forever, whatever its clues, though one could run out
+of memory.
+
 A *valid dating* gives each item an Int that satisfies every range and gap. For every call of
-`date_with_gaps` that returns or fails:
+`date_with_gaps`:
 - An exact date is never altered.
 - The estimates together are a valid dating.
 - No valid dating puts an item outside its bounds, and each finite bound is reached by one.
@@ -80,10 +83,22 @@ A *valid dating* gives each item an Int that satisfies every range and gap. For 
 - Clues that have a valid dating are never refused, unless a gap's least is negative.
 
 `date` answers and refuses exactly as `date_with_gaps` does with that gap between each pair, and
-each way to write a `Range` allows the dates that its name says. No call runs forever.
+each way to write a `Range` allows the dates that its name says.
+
+Spacing is proved one stretch at a time. Given two fixed dates and the items between them, the
+spacing step finds exact dates at which every gap is one shared pace times its weight, or the nearest
+size that it allows. The pace only changes at an item that's held back by a bound, and only in the
+direction that the bound forces. Each date is then rounded to the nearest, and on a tie the earlier.
+The proof stops there, and doesn't say that the step is given the right stretches.
 
 ## What's only tested
-- Where the estimates fall among the valid datings, which is all of "How estimates are placed".
-- That placing the estimates doesn't panic. Its arithmetic and indexes are checked at run time, and
-  tested with numbers up to the ends of Int.
-- The wording of failures.
+- Which stretches are spaced, and between what dates: the margins, the items that count as enclosed,
+  the pace beyond the clues, and where a list with one date or none is put. The estimates are compared
+  with a slow model of all that, on lists of up to 7 items with small numbers.
+- That spacing at a shared pace gives the least sum of size² / weight.
+- The defaults of a `Gap`, and the wording of failures.
+- Time and memory. A script dates a million items.
+
+## What's checked at run time
+A weight below 1 panics in the caller's own code, where the `Gap` is built. Test a weight that comes
+from outside with `Weight.of`.

@@ -3,23 +3,30 @@
 // The core of the list runs from the first item that has an earliest date to the last that has a
 // latest, so clues enclose it. It's spaced first, and the tails on each side continue at its pace.
 
+must not panic
+
+part proofs/estimates
+
 import ./clues { Gap, Range, is_valid }
-import ./pace { Direction, Length, Pace, half }
-import ./spacing { spread }
-import ./windows { Window, are_tight }
+import ./pace { Direction, Length, Pace, half, rounding_keeps_gap }
+import ./spacing { is_spacing, spread }
+import ./windows { Window, are_tight, follows_from, leads_into }
 
 pub fn estimate(items: [Range], gaps: [Gap], windows: [Window], bounds: [Range]) -> List<Int> {
-  proved require are_tight(windows, items, gaps)
+  proved require are_tight(windows, items, gaps) and bounds.size == items.size
+
   claim is_valid(result, items, gaps)
+  claim if not items.is_empty() { result == propose(items, gaps, windows, bounds) }
 
   if items.is_empty() { return [] }
 
-  // The proposal should be valid already, and tests check that this loop moves nothing. It's here
-  // so that a valid answer doesn't depend on the spacing's arithmetic, which isn't proved.
+  // The proposal is proved to be valid already, so this loop moves nothing. It's here so that a
+  // valid answer doesn't depend on the long proof of the spacing's arithmetic.
   proposal = propose(items, gaps, windows, bounds)
   var dates: List<Int> = [windows[0].nearest(proposal[0])]
   for at, gap in gaps {
     invariant dates.size == at + 1
+    invariant if is_dating(proposal, windows, gaps) { dates == proposal[..at + 1] }
     invariant every i in 0..at + 1 { windows[i].has(dates[i]) }
     invariant every i in 0..at { gaps[i].allows(dates[i + 1] - dates[i]) }
 
@@ -30,6 +37,9 @@ pub fn estimate(items: [Range], gaps: [Gap], windows: [Window], bounds: [Range])
 }
 
 fn propose(items: [Range], gaps: [Gap], windows: [Window], bounds: [Range]) -> List<Int> {
+  proved require are_tight(windows, items, gaps) and bounds.size == items.size and items.size > 0
+  claim is_dating(result, windows, gaps)
+
   (first, last) = core_of(items)
   core: List<Int> = if first == last {
     [windows[first].nearest(middle_of(bounds[first]))]
@@ -37,6 +47,7 @@ fn propose(items: [Range], gaps: [Gap], windows: [Window], bounds: [Range]) -> L
     spread_core(windows[first..last + 1], gaps[first..last])
   }
 
+  prove is_dating(core, windows[first..last + 1], gaps[first..last])
   pace = average_pace(core, gaps[first..last])
   leading = spread_leading(core[0], pace, windows[..first], gaps[..first])
   trailing = spread_trailing(core[core.size - 1], pace, windows[last + 1..], gaps[last..])
@@ -45,6 +56,8 @@ fn propose(items: [Range], gaps: [Gap], windows: [Window], bounds: [Range]) -> L
 
 // Returns the core's first and last items. If clues enclose nothing, one item stands in for it.
 fn core_of(items: [Range]) -> (Size, Size) {
+  claim if items.size > 0 { result.0 <= result.1 < items.size }
+
   last = items.find_last_where(item => item.latest is not none) else 0
   first = items.find_where(item => item.earliest is not none) else last
   (first, max(first, last))
@@ -64,49 +77,109 @@ fn midpoint(low: Int, high: Int) -> Int { Int((i128(low) + high).floor_div(2)) }
 // A margin at each end keeps the outer items off the edges, so that three letters from one year
 // divide it into quarters.
 fn spread_core(windows: [Window], gaps: [Gap]) -> List<Int> {
+  proved require gaps.size > 0 and windows.size == gaps.size + 1
+  proved require every i, gap in gaps { are_linked(windows[i], gap, windows[i + 1]) }
+
+  claim is_dating(result, windows, gaps)
+
   before = Gap { weight: gaps[0].weight }
   after = Gap { weight: gaps[gaps.size - 1].weight }
+  proof spacing_exists(
+    windows.map(window => window.low),
+    windows[0].low,
+    windows[windows.size - 1].high,
+    windows,
+    [before] + gaps + [after],
+  )
   spread(windows[0].low, windows[windows.size - 1].high, windows, [before] + gaps + [after])
 }
 
 fn average_pace(dates: [Int], gaps: [Gap]) -> Pace? {
+  proved require dates.size == gaps.size + 1
+
   if gaps.is_empty() { return none }
   Pace { time: i128(dates[gaps.size]) - dates[0], weight: gaps.sum(gap => i128(gap.weight)) }
 }
 
 fn spread_leading(end: Int, pace: Pace?, windows: [Window], gaps: [Gap]) -> List<Int> {
+  proved require can_walk(end, :backward, windows.reversed(), gaps.reversed())
+  claim is_dating(result + [end], windows + [only(end)], gaps)
+
   if windows.is_empty() { return [] }
-  start = extrapolate(end, :backward, pace, windows.reversed(), gaps.reversed())
+  (start, walk) = extrapolate(end, :backward, pace, windows.reversed(), gaps.reversed())
+  proof spacing_exists(walk.reversed()[1..], start, end, windows[1..], gaps)
   [start] + spread(start, end, windows[1..], gaps)
 }
 
 fn spread_trailing(start: Int, pace: Pace?, windows: [Window], gaps: [Gap]) -> List<Int> {
+  proved require can_walk(start, :forward, windows, gaps)
+  claim is_dating([start] + result, [only(start)] + windows, gaps)
+
   if windows.is_empty() { return [] }
-  end = extrapolate(start, :forward, pace, windows, gaps)
+  (end, walk) = extrapolate(start, :forward, pace, windows, gaps)
+  proof spacing_exists(walk[..windows.size - 1], start, end, windows[..windows.size - 1], gaps)
   spread(start, end, windows[..windows.size - 1], gaps) + [end]
 }
 
 // Walks outward from the core across each gap and into each window, and returns the last date.
 // A core of one item has no pace, so then each gap takes the middle of its limits, or its least.
+// For proofs, it also returns every date on the way.
 fn extrapolate(
   from: Int,
   direction: Direction,
   core_pace: Pace?,
   windows: [Window],
   gaps: [Gap],
-) -> Int {
+) -> (Int, ProofOnly<List<Int>>) {
+  proved require can_walk(from, direction, windows, gaps)
+  claim result.1.size == gaps.size and is_walk(result.1, from, direction, windows, gaps)
+  claim result.0 == (result.1.last() else from)
+
   pace = core_pace else half
   var date = from, anchor = from, from_anchor = Length {}
+  var walk: ProofOnly<List<Int>> = proof_only([])
   for at, gap in gaps {
+    invariant walk.size == at and date == (walk.last() else from)
+    invariant is_walk(walk, from, direction, windows, gaps)
+    invariant from_anchor.is_within(at, pace)
+    invariant pace.rounds_to(
+      anchor * pace.weight + direction.sign() * from_anchor.scaled(pace),
+      date,
+    )
+
+    spec previous = date
+    spec length = from_anchor.scaled(pace)
     if core_pace is none { from_anchor.add_middle(gap) } else { from_anchor.add(gap, pace) }
 
     wanted = from_anchor.date_from(anchor, direction, pace)
+    proof if direction is :forward {
+      rounding_keeps_gap(
+        pace,
+        anchor * pace.weight + length,
+        date,
+        anchor * pace.weight + from_anchor.scaled(pace),
+        wanted,
+        gap,
+      )
+    } else {
+      rounding_keeps_gap(
+        pace,
+        anchor * pace.weight - from_anchor.scaled(pace),
+        wanted,
+        anchor * pace.weight - length,
+        date,
+        gap,
+      )
+    }
+
     date = windows[at].nearest(wanted)
+    prove windows[at].has(date) and gap.allows(direction.sign() * (date - previous))
+    walk = proof_only(walk + [date])
     if date != wanted {
       anchor = date
       from_anchor = Length {}
     }
   }
 
-  date
+  (date, walk)
 }

@@ -149,6 +149,11 @@ pub fn Length.add(edit self, gap: Gap, pace: Pace) {
 pub fn Length.add_middle(edit self, gap: Gap) {
   proved require gap.makes_sense() and @is_within(1 << 56, half)
 
+  claim half.fits(@scaled(half) - (old self).scaled(half), gap)
+  claim every count: Size {
+    if (old self).is_within(count, half) { @is_within(count + 1, half) }
+  }
+
   @weight += i128(gap.least) + (gap.most else gap.least)
 }
 

@@ -6,6 +6,8 @@
 
 pub module
 
+must not panic
+
 import ./bounds { bounds_of, is_limited_above, is_limited_below }
 import ./clues { is_possible, is_valid, is_well_formed, validate }
 import ./conflicts { is_first_clash }
@@ -37,6 +39,7 @@ pub fn date(items: [Range], gap: Gap = Gap {}) -> List<Dated>
   claim if succeeds { is_valid(result.map(item => item.estimate), items, gaps) }
   claim never fails :wrong_gap_count
 
+  claim never panics
   claim terminates
 
   date_with_gaps(items, List.filled(max(items.size - 1, 0), gap))
@@ -91,6 +94,7 @@ pub fn date_with_gaps(items: [Range], gaps: [Gap]) -> List<Dated>
   claim if fails Conflict(conflict) { is_first_clash(conflict.first, conflict.last, items, gaps) }
   claim if fails OutOfRange(report) { is_first_clash(report.first, report.last, items, gaps) }
 
+  claim never panics
   claim terminates
 
   validate(items, gaps)
