@@ -32,8 +32,9 @@ pub fn Pace.is_below(self, other: Pace) -> Bool {
   claim result == (@lead(other) < 0)
 
   if @is_small() and other.is_small() { return @time * other.weight < other.time * @weight }
+  if @time.mul_div(other.weight, @weight, :floor) is some(scaled) { return scaled < other.time }
 
-  // Those products may not fit, so the whole parts are compared first, and then what's left.
+  // Even that quotient doesn't fit, so the whole parts are compared first, and then what's left.
   (whole, rest) = @split()
   (other_whole, other_rest) = other.split()
   proof parts_compare(self, whole, rest, other, other_whole, other_rest)
