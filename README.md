@@ -51,7 +51,7 @@ Both calls can fail in three ways, each of which prints as a sentence.
 | `BadClue` | A range or a gap is backward, a gap's least is negative, or there's a wrong number of gaps. |
 | `OutOfRange` | The gaps would push some date beyond what an Int can hold. |
 
-A call takes O(n log n) time. A million items took 2 to 10 seconds and about 500 MB.
+A call takes O(n log n) time. A million items took 1 to 7 seconds and about 420 MB.
 
 ## How estimates are placed
 - Gaps are in proportion to their weights, as nearly as the clues allow. If a range or a gap's limit
