@@ -20,6 +20,7 @@ A *valid dating* gives each item an Int that satisfies every range and gap.
 6. A conflict names two items and the gaps between them that really can't all be right, and clues
    that can all be right are never refused.
 7. Estimates are spaced in proportion to the weights, as nearly as the clues allow.
+8. No clues stop the caller's program. A call returns, or fails with something that's true of them.
 
 ## Other rules
 - A gap whose least size is negative is refused, even if the clues could all be met, since it says

@@ -2,7 +2,7 @@
 
 must not panic
 
-import ./pace { Pace, order_is_transitive }
+import ./pace { Pace }
 
 // At this pace the curve's slope changes by sign * pace.weight, so the fraction mustn't be reduced.
 pub data Bend { pace: Pace, sign: Sign }
@@ -67,7 +67,6 @@ pub fn Bends.lowest(edit self) -> Entry? {
   }
 
   proof paces_are_ordered(@lowest_first.items())
-  proof heap_root_is_minimum(@lowest_first.items(), is_lower)
   @lowest_first.peek()
 }
 
@@ -125,10 +124,4 @@ spec fn lists(entries: [Entry], slots: [Bend?]) -> Bool {
 
 proof fn paces_are_ordered(entries: [Entry]) {
   claim is_strict_weak_order(entries, is_lower), is_strict_weak_order(entries, is_higher)
-
-  prove every a: Pace, b: Pace, c: Pace {
-    if a.lead(b) <= 0 and b.lead(c) <= 0 { a.lead(c) <= 0 }
-  } by {
-    order_is_transitive(a, b, c)
-  }
 }

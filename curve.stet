@@ -78,6 +78,8 @@ pub fn Curve.raise_bottom(edit self, date: Int) -> Pace {
     spec last_removed = bend.pace
   }
 
+  // With no bends left, the line would be flat at the top and yet below date, so one stopped the
+  // loop.
   proof if @bends.slots.all(slot => slot is none) { nothing_sums_to_zero(@bends.slots) }
   prove crossing.weight >= 1
   end = crossing.pace()

@@ -25,9 +25,10 @@ pub fn estimate(items: [Range], gaps: [Gap], windows: [Window], bounds: [Range])
   proposal = propose(items, gaps, windows, bounds)
   var dates: List<Int> = [windows[0].nearest(proposal[0])]
   for at, gap in gaps {
-    invariant dates.size == at + 1
     invariant if is_dating(proposal, windows, gaps) { dates == proposal[..at + 1] }
-    invariant every i in 0..at + 1 { windows[i].has(dates[i]) }
+
+    // These hold whatever was proposed.
+    invariant dates.size == at + 1 and every i in 0..at + 1 { windows[i].has(dates[i]) }
     invariant every i in 0..at { gaps[i].allows(dates[i + 1] - dates[i]) }
 
     dates.push(windows[at + 1].after(dates[at], gap).nearest(proposal[at + 1]))
@@ -47,7 +48,6 @@ fn propose(items: [Range], gaps: [Gap], windows: [Window], bounds: [Range]) -> L
     spread_core(windows[first..last + 1], gaps[first..last])
   }
 
-  prove is_dating(core, windows[first..last + 1], gaps[first..last])
   pace = average_pace(core, gaps[first..last])
   leading = spread_leading(core[0], pace, windows[..first], gaps[..first])
   trailing = spread_trailing(core[core.size - 1], pace, windows[last + 1..], gaps[last..])
@@ -140,14 +140,14 @@ fn extrapolate(
   var walk: ProofOnly<List<Int>> = proof_only([])
   for at, gap in gaps {
     invariant walk.size == at and date == (walk.last() else from)
-    invariant is_walk(walk, from, direction, windows, gaps)
     invariant from_anchor.is_within(at, pace)
+
+    // Each date is rounded from the anchor, and not from the date before it.
     invariant pace.rounds_to(
       anchor * pace.weight + direction.sign() * from_anchor.scaled(pace),
       date,
     )
 
-    spec previous = date
     spec length = from_anchor.scaled(pace)
     if core_pace is none { from_anchor.add_middle(gap) } else { from_anchor.add(gap, pace) }
 
@@ -173,7 +173,6 @@ fn extrapolate(
     }
 
     date = windows[at].nearest(wanted)
-    prove windows[at].has(date) and gap.allows(direction.sign() * (date - previous))
     walk = proof_only(walk + [date])
     if date != wanted {
       anchor = date

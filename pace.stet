@@ -58,14 +58,6 @@ proof fn parts_compare(a: Pace, a_whole: Int, a_rest: Int, b: Pace, b_whole: Int
   require a.splits_into(a_whole, a_rest), b.splits_into(b_whole, b_rest)
   claim (a.lead(b) < 0)
     == if a_whole == b_whole { a_rest * b.weight < b_rest * a.weight } else { a_whole < b_whole }
-
-  prove a.lead(b)
-    == (a_whole - b_whole) * (a.weight * b.weight) + a_rest * b.weight - b_rest * a.weight
-  prove 0 <= a_rest * b.weight < a.weight * b.weight
-  prove 0 <= b_rest * a.weight < a.weight * b.weight
-
-  if a_whole < b_whole { mul_monotonic(a_whole - b_whole, -1, a.weight * b.weight) }
-  if a_whole > b_whole { mul_monotonic(1, a_whole - b_whole, a.weight * b.weight) }
 }
 
 // The pace at which a gap starts to grow.
@@ -106,14 +98,6 @@ pub proof fn rounding_keeps_gap(
 ) {
   require pace.rounds_to(from, from_date), pace.rounds_to(to, to_date), pace.fits(to - from, gap)
   claim gap.least <= to_date - from_date <= most_size(gap)
-
-  if to_date - from_date < gap.least {
-    mul_monotonic(to_date - from_date + 1, gap.least, pace.weight)
-  }
-
-  if to_date - from_date > most_size(gap) {
-    mul_monotonic(most_size(gap) + 1, to_date - from_date, pace.weight)
-  }
 }
 
 // A fixed time, plus a weight's share at some pace. Keeping them apart lets a run of gaps be
@@ -174,7 +158,6 @@ pub fn Length.date_from(self, anchor: Int, direction: Direction, pace: Pace) -> 
   (whole, rest) = pace.split()
   prove 0 <= @weight * whole <= 1 << 120 by { share_is_small(pace, whole, rest, @weight) }
   base = @fixed + @weight * whole
-  prove @scaled(pace) == base * pace.weight + @weight * rest
   match direction {
     :backward => anchor - base - (@weight.mul_div(rest, pace.weight, :half_up) else never)
     :forward => anchor + base + (@weight.mul_div(rest, pace.weight, :half_down) else never)
@@ -186,12 +169,4 @@ proof fn share_is_small(pace: Pace, whole: Int, rest: Int, weight: Int) {
     weight >= 0,
     0 <= weight * pace.time <= (1 << 120) * pace.weight
   claim 0 <= weight * whole <= 1 << 120
-
-  prove weight * pace.time == weight * whole * pace.weight + weight * rest
-  prove weight * rest >= 0
-
-  if weight > 0 {
-    prove pace.time >= 0
-    prove whole >= 0
-  }
 }

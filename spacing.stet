@@ -23,15 +23,18 @@ pub fn spread(start: Int, end: Int, windows: [Window], gaps: [Gap]) -> List<Int>
 
   claim result.size == windows.size
   claim is_spacing(result, start, end, windows, gaps)
+
+  // They're rounded from a spacing that's in proportion to the weights wherever that's allowed.
   claim any chain: Chain {
     chain.is_at_rest(start, end, windows, gaps) and chain.rounds_to(result)
   }
 
   var curve = Curve(start)
   var limits = List<PaceLimits>()
+
+  // The curve before each gap, and after the newest.
   spec var curves = [curve][..]
   for at, window in windows {
-    invariant curve.is_sound() and curve.top <= Int.max_value()
     invariant limits.size == at and curves.size == at + 1 and identical(curves[at], curve)
     invariant every pace: Pace { curves[0].at(pace) == start * pace.weight }
     invariant every i in 0..at {
@@ -52,6 +55,8 @@ pub fn spread(start: Int, end: Int, windows: [Window], gaps: [Gap]) -> List<Int>
 
   var dates = List.filled(windows.size, 0)
   var anchor = end, to_anchor = Length {}
+
+  // The exact spacing of the gaps from at onward, which the dates are rounded from.
   spec var springs = [Spring { pace, to: end * pace.weight }][..]
   for at in reverse 0..windows.size {
     invariant dates.size == windows.size and springs.size == windows.size - at + 1
@@ -60,7 +65,6 @@ pub fn spread(start: Int, end: Int, windows: [Window], gaps: [Gap]) -> List<Int>
       and springs[0].to == anchor * pace.weight - to_anchor.scaled(pace)
     invariant springs[0].from(gaps[at]) == curves[at].at(pace)
     invariant springs[springs.size - 1].ends_at(end)
-    invariant pace.rounds_to(springs[0].to, date_after(at, end, dates))
     invariant every i in at..windows.size {
       springs[i - at].meets(windows[i], springs[i - at + 1], gaps[i + 1])
         and springs[i - at].pace.rounds_to(springs[i - at].to, dates[i])
@@ -73,7 +77,6 @@ pub fn spread(start: Int, end: Int, windows: [Window], gaps: [Gap]) -> List<Int>
     prove limits[at].are_right_at(pace, curves[at], gaps[at], windows[at], curves[at + 1])
     to_anchor.add(gaps[at + 1], pace)
     date = to_anchor.date_from(anchor, :backward, pace)
-    prove pace.rounds_to(exact, date)
     proof rounding_keeps_window(pace, exact, date, windows[at])
     proof rounding_keeps_gap(
       pace,
@@ -152,24 +155,15 @@ fn advance(edit curve: Curve, gap: Gap, window: Window) -> PaceLimits {
   prove lowest.time >= 0
   prove free.at(lowest) == raised.bottom * lowest.weight
     and raised.at(lowest) == raised.bottom * lowest.weight
-  prove if highest is some(limit) { limit.time >= 0 and limit.lead(lowest) >= 0 } by {
-    mul_monotonic(raised.bottom, window.high, lowest.weight)
-  }
+  prove if highest is some(limit) { limit.time >= 0 and limit.lead(lowest) >= 0 }
 
-  prove if highest is some(limit) { free.at(limit) == window.high * limit.weight } by {
-    if highest is some(limit) {
-      prove free.at(limit) >= window.low * limit.weight by {
-        mul_monotonic(window.low, raised.bottom, limit.weight)
-      }
-    }
-  }
+  prove if highest is some(limit) { free.at(limit) == window.high * limit.weight }
 
   limits = PaceLimits { lowest, highest }
   prove every pace: Pace {
     if pace.time >= 0 { limits.are_right_at(pace, before, gap, window, curve) }
   } by {
     mul_monotonic(window.low, raised.bottom, pace.weight)
-    mul_monotonic(raised.bottom, window.high, pace.weight)
     mul_monotonic(curve.top, window.high, pace.weight)
   }
 

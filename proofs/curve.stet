@@ -97,6 +97,7 @@ spec fn is_lowered_to(last: Pace?, line: Crossing, slots: [Bend?], before: Curve
     }
 }
 
+// Removing the lowest bend bends the line at that pace, where it still hasn't reached date.
 proof fn raising_goes_on(
   last: Pace?,
   line: Crossing,
@@ -124,10 +125,10 @@ proof fn raising_goes_on(
     }
   } by {
     if last is some(edge) { order_is_transitive(edge, bend.pace, pace) }
-    prove next.excess(pace) == line.excess(pace) + lift(bend, pace) by { cases bend.sign == 1 }
   }
 }
 
+// Once no bend is left below the crossing, the curve reaches date there, and is lower before it.
 proof fn raising_ends(
   last: Pace?,
   line: Crossing,
@@ -146,9 +147,6 @@ proof fn raising_ends(
   }
 
   edge = last else return
-  prove edge.lead(end) < 0
-  nothing_rises_early(slots, end, edge)
-  nothing_rises_early(slots, end, end)
   prove before.at(edge) < date * edge.weight
   prove before.at(end) == date * end.weight
   prove every pace: Pace {
@@ -157,13 +155,12 @@ proof fn raising_ends(
         == max(before.at(pace), date * pace.weight)
   } by {
     prove line.excess(pace) == pace.lead(end)
-    order_is_transitive(edge, end, pace)
     if pace.lead(end) < 0 { nothing_rises_early(slots, end, pace) }
     stays_on_its_side(before, pace, edge, date)
-    stays_on_its_side(before, end, pace, date)
   }
 }
 
+// The same two steps, from the top.
 proof fn lowering_goes_on(
   last: Pace?,
   line: Crossing,
@@ -181,8 +178,6 @@ proof fn lowering_goes_on(
   claim is_lowered_to(bend.pace, next, slots.with_item_at(id, none), before)
 
   if last is some(edge) { excess_changes(line, bend.pace, edge) }
-  prove line.excess(bend.pace) > 0
-  prove next.excess(bend.pace) == line.excess(bend.pace)
   prove every pace: Pace {
     if pace.lead(bend.pace) <= 0 {
       rise(before.bends.slots, pace) == rise(slots.with_item_at(id, none), pace)
@@ -218,20 +213,15 @@ proof fn lowering_ends(
     }
   } by {
     all_rise_in_a_line(slots, start, pace)
-    multiply_both_sides(slope(slots), start.weight, pace.time)
-    multiply_both_sides(offset(slots), start.time - date + before.bottom, pace.weight)
   }
 
-  prove before.at(edge) > date * edge.weight
   prove before.at(start) == date * start.weight
   prove every pace: Pace {
     (pace.lead(start) > 0) == (before.at(pace) > date * pace.weight)
       and before.bottom * pace.weight + rise(slots, pace) - max(pace.lead(start), 0)
         == min(before.at(pace), date * pace.weight)
   } by {
-    order_is_transitive(pace, start, edge)
     stays_on_its_side(before, edge, pace, date)
-    stays_on_its_side(before, pace, start, date)
   }
 }
 
@@ -245,6 +235,7 @@ proof fn excess_changes(line: Crossing, low: Pace, high: Pace) {
     == line.excess(low) * high.weight + line.weight * high.lead(low)
 }
 
+// A curve that has reached a date, or passed it, doesn't go back at a higher pace.
 proof fn stays_on_its_side(curve: Curve, low: Pace, high: Pace, date: Int) {
   require curve.rises()
   claim if low.lead(high) <= 0 {
@@ -253,8 +244,6 @@ proof fn stays_on_its_side(curve: Curve, low: Pace, high: Pace, date: Int) {
 
   if low.lead(high) <= 0 {
     prove curve.at(low) * high.weight <= curve.at(high) * low.weight
-    prove (curve.at(low) - date * low.weight) * high.weight
-      <= (curve.at(high) - date * high.weight) * low.weight
   }
 }
 
@@ -278,7 +267,6 @@ proof fn all_rise_in_a_line(slots: [Bend?], last: Pace, pace: Pace) {
   slot = slots.last() else return
   all_rise_in_a_line(slots[..slots.size - 1], last, pace)
   if slot is some(bend) { order_is_transitive(bend.pace, last, pace) }
-  prove lift(slot, pace) == signed_weight(slot) * pace.time - signed_time(slot) * pace.weight
 }
 
 proof fn nothing_sums_to_zero(slots: [Bend?]) {
@@ -305,8 +293,6 @@ proof fn bends_give_size(gap: Gap, pace: Pace) {
     == gap.least * pace.weight
       + max(pace.lead(at_least_size(gap)), 0)
       - max(pace.lead(at_most_size(gap)), 0)
-
-  mul_monotonic(gap.least, most_size(gap), pace.weight)
 }
 
 proof fn adding_keeps_shape(before: Curve, after: Curve, gap: Gap) {
@@ -315,28 +301,11 @@ proof fn adding_keeps_shape(before: Curve, after: Curve, gap: Gap) {
   require every pace: Pace { after.at(pace) == before.at(pace) + pace.size_of(gap) }
   claim after.is_bounded(), after.rises()
 
-  prove every pace: Pace {
-    gap.least * pace.weight <= pace.size_of(gap) <= most_size(gap) * pace.weight
-      and if pace.time <= 0 { pace.size_of(gap) == gap.least * pace.weight }
-  } by {
-    mul_monotonic(gap.least, most_size(gap), pace.weight)
-  }
-
   prove every low: Pace, high: Pace {
     if low.lead(high) <= 0 { after.at(low) * high.weight <= after.at(high) * low.weight }
   } by {
     prove before.at(low) * high.weight <= before.at(high) * low.weight
-    mul_monotonic(low.time * high.weight, high.time * low.weight, gap.weight)
     clamping_keeps_order(low.time * gap.weight, low, high.time * gap.weight, high, gap.least)
-    clamping_keeps_order(
-      max(low.time * gap.weight, gap.least * low.weight),
-      low,
-      max(high.time * gap.weight, gap.least * high.weight),
-      high,
-      most_size(gap),
-    )
-    multiply_both_sides(after.at(low), before.at(low) + low.size_of(gap), high.weight)
-    multiply_both_sides(after.at(high), before.at(high) + high.size_of(gap), low.weight)
   }
 }
 
@@ -346,14 +315,8 @@ proof fn raising_keeps_shape(before: Curve, after: Curve, date: Int) {
   require every pace: Pace { after.at(pace) == max(before.at(pace), date * pace.weight) }
   claim after.is_bounded(), after.rises()
 
-  prove every pace: Pace {
-    before.bottom * pace.weight <= date * pace.weight <= before.top * pace.weight
-  }
-
   prove every low: Pace, high: Pace {
     if low.lead(high) <= 0 { after.at(low) * high.weight <= after.at(high) * low.weight }
-  } by {
-    clamping_keeps_order(before.at(low), low, before.at(high), high, date)
   }
 }
 
@@ -363,11 +326,8 @@ proof fn lowering_keeps_shape(before: Curve, after: Curve, date: Int) {
   require every pace: Pace { after.at(pace) == min(before.at(pace), date * pace.weight) }
   claim after.is_bounded(), after.rises()
 
-  prove every pace: Pace { before.bottom * pace.weight <= date * pace.weight }
   prove every low: Pace, high: Pace {
     if low.lead(high) <= 0 { after.at(low) * high.weight <= after.at(high) * low.weight }
-  } by {
-    clamping_keeps_order(before.at(low), low, before.at(high), high, date)
   }
 }
 
@@ -375,7 +335,4 @@ proof fn clamping_keeps_order(x: Int, low: Pace, y: Int, high: Pace, limit: Int)
   require x * high.weight <= y * low.weight
   claim max(x, limit * low.weight) * high.weight <= max(y, limit * high.weight) * low.weight
   claim min(x, limit * low.weight) * high.weight <= min(y, limit * high.weight) * low.weight
-
-  prove (x <= limit * low.weight) == (x * high.weight <= limit * low.weight * high.weight)
-  prove (y <= limit * high.weight) == (y * low.weight <= limit * low.weight * high.weight)
 }

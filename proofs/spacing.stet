@@ -36,7 +36,4 @@ spec fn is_carried_to(date: Int, before: Curve, gap: Gap, pace: Pace) -> Bool {
 proof fn rounding_keeps_window(pace: Pace, exact: Int, date: Int, window: Window) {
   require pace.rounds_to(exact, date)
   claim if window.low * pace.weight <= exact <= window.high * pace.weight { window.has(date) }
-
-  if date < window.low { mul_monotonic(date + 1, window.low, pace.weight) }
-  if date > window.high { mul_monotonic(window.high + 1, date, pace.weight) }
 }
