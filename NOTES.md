@@ -8,6 +8,8 @@
 - **Should a partial clue pull an estimate toward its middle?** Here it doesn't. A range that agrees
   with even spacing changes nothing, and one that doesn't moves the estimate just far enough, so a
   lone "1851" may be estimated at 1 January.
+- **Which way should a tie go beyond the last clue?** The spec doesn't say. Here it goes to the earlier
+  date, as everywhere else. The other choice is to round away from the clues.
 
 ## Rules that must always hold
 A *valid dating* gives each item an Int that satisfies every range and gap.

@@ -77,8 +77,8 @@ A *valid dating* gives each item an Int that satisfies every range and gap. For 
   distance that way.
 - A conflict quotes the caller's own clues, and no dates can satisfy the two ranges and the gaps that
   it names.
-- Of several conflicts, the one that's named is the first to end, and has the item that it misses by
-  the most. `OutOfRange` follows the same order.
+- Of several conflicts, the one whose later item comes first is named. Its other item is the one that
+  it misses by the most, and on a tie the nearest. `OutOfRange` takes its turn in the same order.
 - A `BadClue` names the first clue that makes no sense, and what's wrong with it.
 - Clues that have a valid dating are never refused, unless a gap's least is negative.
 
