@@ -97,7 +97,7 @@ The proof stops there, and doesn't say that the step is given the right stretche
   with a slow model of all that, on lists of up to 7 items with small numbers.
 - That spacing at a shared pace gives the least sum of size² / weight.
 - The defaults of a `Gap`, and the wording of failures.
-- Time and memory. A script dates a million items.
+- That a long list is dated in good time. A script dates a million items. Memory was measured by hand.
 
 ## What's checked at run time
 A weight below 1 panics in the caller's own code, where the `Gap` is built. Test a weight that comes
