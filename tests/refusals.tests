@@ -91,11 +91,27 @@ test "the conflict that's named ends first, misses by the most, and is nearest" 
   }
 }
 
-test "running past an end of Int hides a later conflict, but not an earlier one" {
+test "a conflict is named, whether the gaps run past an end of Int before it or after" {
   (top, zero) = (Range.exactly(Int.max_value()), Range.exactly(0))
   gap = Gap { least: 1 }
-  expect undated.date([top, unknown, zero], gap) fails undated.OutOfRange { first: 0, last: 1 }
+  expect undated.date([top, unknown, zero], gap) fails Conflict { first: 0, last: 2, .. }
   expect undated.date([zero, zero, top, unknown], gap) fails Conflict { first: 0, last: 1, .. }
+}
+
+test "300 yearly gaps don't fit between 2020 and 2021, even if they're counted in nanoseconds" {
+  year = 365 * 24 * 60 * 60 * 1_000_000_000
+  var items = List.filled(301, unknown)
+  items[0] = Range.exactly(50 * year)
+  items[300] = Range.exactly(51 * year)
+  expect undated.date(items, Gap { least: year }) fails Conflict(named)
+    and named == Conflict {
+      reason: :too_close,
+      first: 0,
+      last: 300,
+      first_date: 50 * year,
+      last_date: 51 * year,
+      gap_total: i128(year) * 300,
+    }
 }
 
 test "a shared gap is only checked if there's a pair of neighbors for it to lie between" {
