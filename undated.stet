@@ -90,6 +90,11 @@ pub fn date_with_gaps(items: [Range], gaps: [Gap]) -> List<Dated>
   claim if fails Conflict(conflict) { conflict.is_true_of(items, gaps) }
   claim if fails OutOfRange(report) { report.is_true_of(items, gaps) }
 
+  // If there's any conflict that could be named, one is.
+  claim every conflict: Conflict {
+    if is_well_formed(items, gaps) and conflict.is_true_of(items, gaps) { fails Conflict }
+  }
+
   // Of several clashes, the first is named.
   claim if fails Conflict(conflict) { is_first_clash(conflict.first, conflict.last, items, gaps) }
   claim if fails OutOfRange(report) { is_first_clash(report.first, report.last, items, gaps) }

@@ -1,6 +1,6 @@
 // Which clues a refusal names, when there are several that it could.
 
-import undated { BadClue, Conflict, Gap, Range }
+import undated { BadClue, Conflict, Gap, OutOfRange, Range }
 
 const unknown = Range.unknown()
 
@@ -66,12 +66,25 @@ fn all_conflicts(items: [Range], gaps: [Gap]) -> List<Conflict> {
   found
 }
 
+// Whether the least gaps carry some item's own clue beyond an end of Int.
+fn runs_out_of_int(items: [Range], gaps: [Gap]) -> Bool {
+  for at, item in items {
+    highest = i128(item.earliest else 0) + gaps[at..].sum(gap => gap.least)
+    lowest = i128(item.latest else 0) - gaps[..at].sum(gap => gap.least)
+    if highest > Int.max_value() or lowest < Int.min_value() { return true }
+  }
+
+  false
+}
+
 test "the conflict that's named ends first, misses by the most, and is nearest" (
   samples: [Sample; 6],
 ) {
+  // The ranges lie between -2 and 8, so the last two origins put them right at the ends of Int.
+  origin = each(0, Int.min_value() + 2, Int.max_value() - 8)
   items = samples[..].map(sample => Range {
-    earliest: sample.earlier.map(room => sample.date - room),
-    latest: sample.later.map(room => sample.date + room),
+    earliest: sample.earlier.map(room => origin + sample.date - room),
+    latest: sample.later.map(room => origin + sample.date + room),
   })
 
   gaps = samples[..5].map(sample => Gap {
@@ -86,6 +99,8 @@ test "the conflict that's named ends first, misses by the most, and is nearest" 
 
   if ranked.first() is some(expected) {
     expect undated.date_with_gaps(items, gaps) fails Conflict(named) and named == expected
+  } else if runs_out_of_int(items, gaps) {
+    expect undated.date_with_gaps(items, gaps) fails OutOfRange { .. }
   } else {
     expect undated.date_with_gaps(items, gaps) succeeds
   }
