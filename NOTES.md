@@ -19,8 +19,8 @@ A *valid dating* gives each item an Int that satisfies every range and gap.
 3. No valid dating puts an item outside its bounds.
 4. Each finite bound is reached by some valid dating.
 5. An item is reported as unbounded on a side exactly when no clue limits it there.
-6. A conflict names two items and the gaps between them that really can't all be right, and clues
-   that can all be right are never refused.
+6. Clues that conflict are reported as a conflict, which names two items and the gaps between them
+   that really can't all be right. Clues that can all be right are never refused.
 7. Estimates are spaced in proportion to the weights, as nearly as the clues allow.
 8. No clues stop the caller's program. A call returns, or fails with something that's true of them.
 
@@ -32,7 +32,6 @@ A *valid dating* gives each item an Int that satisfies every range and gap.
   the gaps. A gap that's both negative and backward is called negative. Any bad clue hides a conflict.
 - Of several conflicts, the one whose later item comes first is named. Its other item is the one
   that it misses by the most, and on a tie the nearest.
-- Running past an end of Int is found in that same order, so it can hide a conflict.
 - The margin inside an outermost range counts as one more gap, with the weight of the gap beside it.
 - Clues *enclose* the items from the first that has an earliest date to the last that has a latest.
   The average pace is the time between those two items' estimates, over the weights between them.

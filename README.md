@@ -49,7 +49,7 @@ Both calls can fail in three ways, each of which prints as a sentence.
 |-|-|
 | `Conflict` | The ranges of items `first` and `last`, and `gaps[first..last]`, can't all be right. `reason` is `:too_close` or `:too_far`, and `first_date`, `last_date` and `gap_total` are the numbers that clash. |
 | `BadClue` | A range or a gap is backward, a gap's least is negative, or there's a wrong number of gaps. |
-| `OutOfRange` | The gaps would push some date beyond what an Int can hold. |
+| `OutOfRange` | No clues conflict, but the gaps would push some date beyond what an Int can hold. |
 
 A call takes O(n log n) time. A million items took 1 to 7 seconds and about 420 MB.
 
@@ -75,10 +75,13 @@ A *valid dating* gives each item an Int that satisfies every range and gap. For 
 - No valid dating puts an item outside its bounds, and each finite bound is reached by one.
 - A side is reported as unbounded exactly when no clue limits it, and then the item can be moved any
   distance that way.
+- If two ranges and the gaps between them conflict, the call fails with a `Conflict`, unless there's
+  a `BadClue`.
 - A conflict quotes the caller's own clues, and no dates can satisfy the two ranges and the gaps that
   it names.
 - Of several conflicts, the one whose later item comes first is named. Its other item is the one that
-  it misses by the most, and on a tie the nearest. `OutOfRange` takes its turn in the same order.
+  it misses by the most, and on a tie the nearest.
+- An `OutOfRange` names two items whose dates really can't both fit, and is chosen in the same way.
 - A `BadClue` names the first clue that makes no sense, and what's wrong with it.
 - Clues that have a valid dating are never refused, unless a gap's least is negative.
 

@@ -1,6 +1,8 @@
-// Reports of clues that can't all be right.
+// Finds and reports clues that can't all be right.
 
-import ./clues { Gap, Range }
+must not panic
+
+import ./clues { Gap, Range, is_well_formed, satisfies }
 
 // Whether two items' ranges are too close together for the least sizes of the gaps between them,
 // which includes being out of order, or too far apart for their greatest sizes.
@@ -16,7 +18,8 @@ pub data Conflict {
   gap_total: i128,  // The least that the gaps add up to if they're too close, or else the most.
 }
 
-// The least sizes of gaps[first..last] push one of those two items beyond what an Int can hold.
+// No clues conflict, but the least sizes of gaps[first..last] push one of those two items beyond
+// what an Int can hold.
 pub data OutOfRange { first: Size, last: Size }
 
 pub Conflict is Shown {
@@ -44,6 +47,109 @@ pub OutOfRange is Shown {
   }
 }
 
+// One side of the source item's range, and the total of the gaps that it's been carried across.
+type Limit { source: Size, date: Int, gap_total: i128 = 0 }
+
+fn Limit.reach(self) -> i128 {
+  proved require 0 <= @gap_total <= 1 << 120
+
+  @date + @gap_total
+}
+
+fn Limit.conflict(self, reason: Reason, last: Size, last_date: Int) -> Conflict {
+  Conflict { reason, first: @source, last, first_date: @date, last_date, gap_total: @gap_total }
+}
+
+// This takes no notice of the ends of Int, so that running past one can't hide a conflict.
+pub fn check_for_conflicts(items: [Range], gaps: [Gap]) fails Conflict {
+  proved require is_well_formed(items, gaps)
+
+  claim if succeeds { has_no_clash_before(:conflict, items.size, items, gaps) }
+  claim every dates: List<Int> {
+    if satisfies(dates, items, gaps) { succeeds }
+  }
+
+  claim if fails conflict {
+    conflict.is_true_of(items, gaps)
+      and is_first_clash(:conflict, conflict.first, conflict.last, items, gaps)
+  }
+
+  if items.is_empty() { return }
+
+  // The tightest limits that the items so far put on the newest one.
+  var low = items[0].earliest.map(date => Limit { source: 0, date })
+  var high = items[0].latest.map(date => Limit { source: 0, date })
+  for at, gap in gaps {
+    invariant is_tightest_low(low, at, items, gaps) and is_tightest_high(high, at, items, gaps)
+    invariant has_no_clash_before(:conflict, at + 1, items, gaps)
+    invariant if low is some(limit) { 0 <= limit.gap_total <= at * Int.max_value() }
+    invariant if high is some(limit) { 0 <= limit.gap_total <= at * Int.max_value() }
+    invariant every dates: List<Int> {
+      if satisfies(dates, items, gaps) {
+        (if low is some(limit) { dates[at] >= limit.date + limit.gap_total })
+          and (if high is some(limit) { dates[at] <= limit.date + limit.gap_total })
+      }
+    }
+
+    next = at + 1
+    own = items[next]
+    low = carry(low, gap.least)
+    high = carry(high, gap.most)
+    if low is some(limit) and own.latest is some(latest) and limit.reach() > latest {
+      fail limit.conflict(:too_close, next, latest)
+    }
+
+    if high is some(limit) and own.earliest is some(earliest) and limit.reach() < earliest {
+      fail limit.conflict(:too_far, next, earliest)
+    }
+
+    // On a tie the nearer item becomes the source, so that a conflict names fewer gaps.
+    if own.earliest is some(date) and not (low is some(limit) and limit.reach() > date) {
+      low = Limit { source: next, date }
+    }
+
+    if own.latest is some(date) and not (high is some(limit) and limit.reach() < date) {
+      high = Limit { source: next, date }
+    }
+  }
+}
+
+// Nothing is carried across a gap that has no such size.
+fn carry(limit: Limit?, size: Int?) -> Limit? {
+  proved require if limit is some(known) { 0 <= known.gap_total <= 1 << 120 }
+
+  known = try limit
+  Limit { ..known, gap_total: known.gap_total + try size }
+}
+
+// No item up to at sets a later earliest date for it, and no nearer one sets the same.
+spec fn is_tightest_low(low: Limit?, at: Int, items: [Range], gaps: [Gap]) -> Bool {
+  limit = low else return every i in 0..at + 1 { items[i].earliest is none }
+  limit.source <= at
+    and items[limit.source].earliest == limit.date
+    and limit.gap_total == least_total(gaps[limit.source..at])
+    and every i in 0..at + 1 {
+      if items[i].earliest is not none {
+        soonest(i, at, items, gaps) + (if i > limit.source { 1 } else { 0 })
+          <= limit.date + limit.gap_total
+      }
+    }
+}
+
+spec fn is_tightest_high(high: Limit?, at: Int, items: [Range], gaps: [Gap]) -> Bool {
+  limit = high else return every i in 0..at + 1 { not has_furthest(i, at, items, gaps) }
+  limit.source <= at
+    and items[limit.source].latest == limit.date
+    and has_furthest(limit.source, at, items, gaps)
+    and limit.gap_total == most_total(gaps[limit.source..at])
+    and every i in 0..at + 1 {
+      if has_furthest(i, at, items, gaps) {
+        furthest(i, at, items, gaps) - (if i > limit.source { 1 } else { 0 })
+          >= limit.date + limit.gap_total
+      }
+    }
+}
+
 // The report quotes the caller's own clues, and those clues contradict each other.
 pub spec fn Conflict.is_true_of(self, items: [Range], gaps: [Gap]) -> Bool {
   @first < @last < items.size and @last <= gaps.size and match @reason {
@@ -67,32 +173,45 @@ pub spec fn OutOfRange.is_true_of(self, items: [Range], gaps: [Gap]) -> Bool {
   (earliest is none or latest is none) and room < least_total(gaps[@first..@last])
 }
 
+// The two ways in which a pair of items can clash.
+pub spec type Clash = conflict | out_of_range
+
 // No item before last clashes with an earlier one. Of those that last clashes with, it misses first
 // by the most, and any nearer one by less.
-pub spec fn is_first_clash(first: Int, last: Int, items: [Range], gaps: [Gap]) -> Bool {
+pub spec fn is_first_clash(
+  clash: Clash,
+  first: Int,
+  last: Int,
+  items: [Range],
+  gaps: [Gap],
+) -> Bool {
   0 <= first < last < items.size
     and last <= gaps.size
-    and has_no_clash_before(last, items, gaps)
+    and has_no_clash_before(clash, last, items, gaps)
     and (every other in 0..first {
-      miss(other, last, items, gaps) <= miss(first, last, items, gaps)
+      miss(clash, other, last, items, gaps) <= miss(clash, first, last, items, gaps)
     })
     and every other in first + 1..last {
-      miss(other, last, items, gaps) < miss(first, last, items, gaps)
+      miss(clash, other, last, items, gaps) < miss(clash, first, last, items, gaps)
     }
 }
 
-pub spec fn has_no_clash_before(end: Int, items: [Range], gaps: [Gap]) -> Bool {
+pub spec fn has_no_clash_before(clash: Clash, end: Int, items: [Range], gaps: [Gap]) -> Bool {
   every last in 0..end {
-    every first in 0..last { miss(first, last, items, gaps) <= 0 }
+    every first in 0..last { miss(clash, first, last, items, gaps) <= 0 }
   }
 }
 
 // How far outside the last item's range the gaps carry the first item's. The two clash if this is
-// positive. An open side counts as an end of Int, so this covers OutOfRange too.
-pub spec fn miss(first: Int, last: Int, items: [Range], gaps: [Gap]) -> Int {
-  too_late = soonest(first, last, items, gaps) - (items[last].latest else Int.max_value())
+// positive. An open side can't be part of a conflict, and otherwise counts as an end of Int.
+pub spec fn miss(clash: Clash, first: Int, last: Int, items: [Range], gaps: [Gap]) -> Int {
+  overshoot = soonest(first, last, items, gaps) - (items[last].latest else Int.max_value())
+  if clash is :out_of_range { return overshoot }
+
+  too_late = if items[first].earliest is none or items[last].latest is none { 0 } else { overshoot }
+  earliest = items[last].earliest else return too_late
   if not has_furthest(first, last, items, gaps) { return too_late }
-  max(too_late, (items[last].earliest else Int.min_value()) - furthest(first, last, items, gaps))
+  max(too_late, earliest - furthest(first, last, items, gaps))
 }
 
 // The earliest date that the first item's range and the gaps between them leave for the last.

@@ -10,7 +10,7 @@ must not panic
 
 import ./bounds { bounds_of, is_limited_above, is_limited_below }
 import ./clues { is_possible, is_valid, is_well_formed, validate }
-import ./conflicts { is_first_clash }
+import ./conflicts { check_for_conflicts, is_first_clash }
 import ./estimates { estimate }
 import ./windows { sides_are_possible, tighten }
 
@@ -95,14 +95,20 @@ pub fn date_with_gaps(items: [Range], gaps: [Gap]) -> List<Dated>
     if is_well_formed(items, gaps) and conflict.is_true_of(items, gaps) { fails Conflict }
   }
 
-  // Of several clashes, the first is named.
-  claim if fails Conflict(conflict) { is_first_clash(conflict.first, conflict.last, items, gaps) }
-  claim if fails OutOfRange(report) { is_first_clash(report.first, report.last, items, gaps) }
+  // Of several clashes of one kind, the first is named.
+  claim if fails Conflict(conflict) {
+    is_first_clash(:conflict, conflict.first, conflict.last, items, gaps)
+  }
+
+  claim if fails OutOfRange(report) {
+    is_first_clash(:out_of_range, report.first, report.last, items, gaps)
+  }
 
   claim never panics
   claim terminates
 
   validate(items, gaps)
+  check_for_conflicts(items, gaps)
   windows = tighten(items, gaps)
   proof sides_are_possible(windows, items, gaps)
   bounds = bounds_of(windows, items, gaps)

@@ -6,8 +6,7 @@ must not panic
 
 import ./clues { Gap, Range, is_possible, is_valid, is_well_formed }
 import ./conflicts {
-  Conflict, OutOfRange, furthest, has_furthest, has_no_clash_before, is_first_clash, least_total,
-  most_total, soonest,
+  OutOfRange, furthest, has_furthest, has_no_clash_before, is_first_clash, soonest,
 }
 
 // A range whose open sides have been closed at the ends of Int.
@@ -29,18 +28,19 @@ fn window_of(item: Range) -> Window {
   Window { low: item.earliest else Int.min_value(), high: item.latest else Int.max_value() }
 }
 
-pub fn tighten(items: [Range], gaps: [Gap]) -> List<Window> fails Conflict | OutOfRange {
+pub fn tighten(items: [Range], gaps: [Gap]) -> List<Window> fails OutOfRange {
   proved require is_well_formed(items, gaps)
+  proved require has_no_clash_before(:conflict, items.size, items, gaps)
 
   claim if succeeds { are_tight(result, items, gaps) }
   claim every dates: List<Int> {
     if is_valid(dates, items, gaps) { succeeds and lies_within(dates, result) }
   }
 
-  claim if fails Conflict(conflict) { conflict.is_true_of(items, gaps) }
-  claim if fails OutOfRange(report) { report.is_true_of(items, gaps) }
-  claim if fails Conflict(conflict) { is_first_clash(conflict.first, conflict.last, items, gaps) }
-  claim if fails OutOfRange(report) { is_first_clash(report.first, report.last, items, gaps) }
+  claim if fails report {
+    report.is_true_of(items, gaps)
+      and is_first_clash(:out_of_range, report.first, report.last, items, gaps)
+  }
 
   var windows = tighten_forward(items, gaps)
   for at in reverse 0..gaps.size {
@@ -68,95 +68,57 @@ fn Window.before(self, gap: Gap, next: Window) -> Window {
   Window { low, high: min(@high, next.high - gap.least) }
 }
 
-// Narrows each range by the clues before it. Any conflict shows up in this pass.
-fn tighten_forward(items: [Range], gaps: [Gap]) -> List<Window> fails Conflict | OutOfRange {
+// Narrows each range by the clues before it. Any date that doesn't fit shows up in this pass.
+fn tighten_forward(items: [Range], gaps: [Gap]) -> List<Window> fails OutOfRange {
   proved require is_well_formed(items, gaps)
+  proved require has_no_clash_before(:conflict, items.size, items, gaps)
 
   claim if succeeds { are_reachable(result, items, gaps) }
   claim every dates: List<Int> {
     if is_valid(dates, items, gaps) { succeeds and lies_within(dates, result) }
   }
 
-  claim if fails Conflict(conflict) { conflict.is_true_of(items, gaps) }
-  claim if fails OutOfRange(report) { report.is_true_of(items, gaps) }
-  claim if fails Conflict(conflict) { is_first_clash(conflict.first, conflict.last, items, gaps) }
-  claim if fails OutOfRange(report) { is_first_clash(report.first, report.last, items, gaps) }
+  claim if fails report {
+    report.is_true_of(items, gaps)
+      and is_first_clash(:out_of_range, report.first, report.last, items, gaps)
+  }
 
   if items.is_empty() { return [] }
   var windows: List<Window> = [window_of(items[0])]
 
   // The items whose own ranges set the two sides of the newest window.
-  var low_source: Size = 0, high_source: Size = 0
+  var low_source: Size = 0
+  spec var high_source = 0
   for at, gap in gaps {
-    invariant windows[at].low
-      == window_of(items[low_source]).low + least_total(gaps[low_source..at])
-    invariant windows[at].high == Int.max_value()
-      or (items[high_source].latest is some(latest)
-        and windows[at].high == latest + most_total(gaps[high_source..at])
-        and every i in high_source..at { gaps[i].most is not none })
+    invariant windows[at].low == soonest(low_source, at, items, gaps)
     invariant every dates: List<Int> {
       if is_valid(dates, items, gaps) { lies_within(dates, windows) }
     }
 
-    // No item limits the newest window more than its sources do, and no nearer one does as much.
+    // If the high side fell short of the next item's range, this source would conflict with it.
+    invariant 0 <= high_source <= at
+    invariant windows[at].high == Int.max_value()
+      or (has_furthest(high_source, at, items, gaps)
+        and windows[at].high == furthest(high_source, at, items, gaps))
+
+    // No item raises the low side more than its source does, and no nearer one does as much.
     invariant every i in 0..at + 1 {
       soonest(i, at, items, gaps) + (if i > low_source { 1 } else { 0 }) <= windows[at].low
     }
 
-    invariant every i in 0..at + 1 {
-      if has_furthest(i, at, items, gaps) {
-        furthest(i, at, items, gaps) - (if i > high_source { 1 } else { 0 }) >= windows[at].high
-      }
-    }
-
-    invariant has_no_clash_before(at + 1, items, gaps)
+    invariant has_no_clash_before(:out_of_range, at + 1, items, gaps)
 
     next = at + 1
     own = window_of(items[next])
     low = i128(windows[at].low) + gap.least
     high = if gap.most is some(most) { i128(windows[at].high) + most } else { Int.max_value() }
-
-    if low > own.high {
-      fail too_close(items, low_source, next, low)
-        else fail OutOfRange { first: low_source, last: next }
-    }
-
-    if high < own.low {
-      first_date = window_of(items[high_source]).high
-      fail Conflict {
-        reason: :too_far,
-        first: high_source,
-        last: next,
-        first_date,
-        last_date: own.low,
-        gap_total: high - first_date,
-      }
-    }
-
-    // On a tie the nearer item becomes the source, so that a conflict names fewer gaps.
+    if low > own.high { fail OutOfRange { first: low_source, last: next } }
     if own.low >= low { low_source = next }
-    if own.high <= high { high_source = next }
+    spec high_source = if own.high <= high { next } else { high_source }
     windows.push(Window { low: Int(max(low, own.low)), high: Int(min(high, own.high)) })
   }
 
   windows
-}
-
-// Describes how the gaps from item first carry item last to a date past its window. Returns none if
-// either limit is an end of Int and not a clue.
-fn too_close(items: [Range], first: Size, last: Size, reached: i128) -> Conflict? {
-  proved require first < last < items.size and Int.min_value() <= reached <= 2 * Int.max_value()
-
-  first_date = try items[first].earliest
-  last_date = try items[last].latest
-  Conflict {
-    reason: :too_close,
-    first,
-    last,
-    first_date,
-    last_date,
-    gap_total: reached - first_date,
-  }
 }
 
 pub spec fn lies_within(dates: [Int], windows: [Window]) -> Bool {
