@@ -51,14 +51,15 @@ Both calls can fail in three ways, each of which prints as a sentence.
 | `BadClue` | A range or a gap is backward, a gap's least is negative, or there's a wrong number of gaps. |
 | `OutOfRange` | No clues conflict, but the gaps would push some date beyond what an Int can hold. |
 
-A call takes O(n log n) time. A million items took 1 to 7 seconds and about 420 MB.
+A call takes O(n log n) time. A million items took 1 to 7 seconds and 200 to 500 MB.
 
 ## How estimates are placed
 - Gaps are in proportion to their weights, as nearly as the clues allow. If a range or a gap's limit
   holds an item back, the rest are spread evenly around it. Between two exact dates, the sum of
   size² / weight over the gaps is as small as it can be, before the dates are rounded.
 - Where the outermost clues are ranges, a margin is left inside them, so three letters that only
-  share a year divide it into quarters.
+  share a year divide it into quarters. A very loose limit there, such as "not after today", pulls the
+  estimates a long way, and so does a huge `most`. Leave out a limit that says nothing new.
 - Items that no clues enclose continue at the average pace of the rest. If there's no pace to go by,
   they reach as far as they would with each gap in the middle of its limits, or at its least if it
   has no most.

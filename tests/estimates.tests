@@ -31,6 +31,15 @@ test "each margin weighs as much as the gap beside it" {
   expect weighted([Range.between(0, 100); 3], [3, 2]) == [30, 60, 80]
 }
 
+test "a margin starts at the item's bound, and not at the edge of its own range" {
+  expect estimates([Range.between(0, 100), on(100)], Gap { most: 60 }) == [70, 100]
+}
+
+test "a loose outermost clue moves the estimates at both ends" {
+  expect estimates([unknown, on(1850), on(1851), unknown]) == [1849, 1850, 1851, 1852]
+  expect estimates([Range.not_before(0), on(1850), on(1851), unknown]) == [925, 1850, 1851, 2314]
+}
+
 test "a range moves the estimates only as far as it has to" {
   expect estimates([on(0), unknown, Range.between(55, 90), on(90)]) == [0, 30, 60, 90]
   expect estimates([on(0), unknown, Range.between(80, 90), on(90)]) == [0, 40, 80, 90]
@@ -41,6 +50,12 @@ test "the ends continue at the average pace, within their gaps" {
   expect estimates(items) == [-10, 0, 2, 20, 30, 40]
   gaps = [Gap { most: 3 }, Gap {}, Gap {}, Gap { least: 15 }, Gap {}]
   expect undated.date_with_gaps(items, gaps).map(item => item.estimate) == [-3, 0, 2, 20, 35, 45]
+}
+
+test "a gap of known size counts toward the pace" {
+  items = [on(0), on(1000), on(1010), unknown]
+  gaps = [Gap { least: 1000, most: 1000 }, Gap {}, Gap {}]
+  expect undated.date_with_gaps(items, gaps)[3].estimate == 1515
 }
 
 test "a pace of less than one unit isn't rounded away" {
@@ -71,6 +86,11 @@ test "with one date, gaps take the middle of their limits, or else their least" 
   items = [unknown, on(100), unknown]
   expect estimates(items, Gap { least: 2, most: 10 }) == [94, 100, 106]
   expect estimates(items, Gap { least: 2 }) == [98, 100, 102]
+}
+
+test "with one date, weights don't make the list any longer" {
+  gaps = [Gap { least: 1 }, Gap { least: 1, weight: 10 }]
+  expect undated.date_with_gaps([on(0), unknown, unknown], gaps)[2].estimate == 2
 }
 
 test "with no dates, estimates count from 0" {
