@@ -12,16 +12,30 @@ cd importer
 stet add "$package" local/undated
 
 cat > src/main.stet <<'STET'
-import local/undated { Range }
+import local/undated { Gap, Range }
 
-fn count(items: [Range]) -> Int? {
-  claim if result is some(size) { size == items.size }
+fn estimates(items: [Range]) -> List<Int>? {
+  claim if result is some(dates) { dates.size == items.size and dates.is_sorted() }
+  claim never panics
+  claim terminates
 
   dated = undated.date(items) catch _ { return none }
-  dated.size
+  dated.map(item => item.estimate)
 }
 
-fn main() -> u8 { if count([Range.unknown()]) == 1 { 0 } else { 1 } }
+fn year_between(first: Int, last: Int) -> Int? {
+  claim if result is some(year) { first < year < last }
+  claim never panics
+  claim terminates
+
+  items = [Range.exactly(first), Range.unknown(), Range.exactly(last)]
+  dated = undated.date_with_gaps(items, [Gap { least: 1 }; 2]) catch _ { return none }
+  dated[1].estimate
+}
+
+fn main() -> u8 {
+  if estimates([]) is not none and year_between(1850, 1860) is not none { 0 } else { 1 }
+}
 STET
 
 stet prove --thorough
