@@ -95,6 +95,10 @@ size that it allows. The pace only changes at an item that's held back by a boun
 direction that the bound forces. Each date is then rounded to the nearest, and on a tie the earlier.
 The proof stops there, and doesn't say that the step is given the right stretches.
 
+Your own claims can build on these, and so can `claim never panics` and `claim terminates`. But Stet
+doesn't yet accept a call from a file that says `must not panic`, so use the claim in its place.
+`stet add` mentions two loops that may not terminate, which are proved to end.
+
 ## What's only tested
 - Which stretches are spaced, and between what dates: the margins, the items that count as enclosed,
   the pace beyond the clues, and where a list with one date or none is put. The estimates are compared

@@ -39,7 +39,10 @@ pub fn Pace.is_below(self, other: Pace) -> Bool {
   (other_whole, other_rest) = other.split()
   proof parts_compare(self, whole, rest, other, other_whole, other_rest)
   if whole != other_whole { return whole < other_whole }
-  (other.weight.mul_div(rest, @weight, :floor) else never) < other_rest
+
+  // This quotient always fits. But with an `else never` here, an importer's prover wouldn't know
+  // that the comparison returns, and so couldn't prove that the heaps of bends stay in order.
+  other.weight.mul_div(rest, @weight, :floor) is some(scaled_rest) and scaled_rest < other_rest
 }
 
 fn Pace.is_small(self) -> Bool { -(1 << 66) <= @time <= 1 << 66 and @weight <= 1 << 60 }
