@@ -95,9 +95,9 @@ size that it allows. The pace only changes at an item that's held back by a boun
 direction that the bound forces. Each date is then rounded to the nearest, and on a tie the earlier.
 The proof stops there, and doesn't say that the step is given the right stretches.
 
-Your own claims can build on these, and so can `claim never panics` and `claim terminates`. But Stet
-doesn't yet accept a call from a file that says `must not panic`, so use the claim in its place.
-`stet add` mentions two loops that may not terminate, which are proved to end.
+Your own claims can rely on the two calls' claims, including that they never panic and always end.
+But Stet refuses a call from a file that says `must not panic`, so write `claim never panics` on your
+function instead. `stet add` mentions two loops that may not terminate, which are proved to end.
 
 ## What's only tested
 - Which stretches are spaced, and between what dates: the margins, the items that count as enclosed,
