@@ -1,4 +1,4 @@
-import undated { Gap, Range, Weight }
+import undated { Dated, Gap, Range, Weight }
 
 const unknown = Range.unknown()
 
@@ -35,9 +35,48 @@ test "a margin starts at the item's bound, and not at the edge of its own range"
   expect estimates([Range.between(0, 100), on(100)], Gap { most: 60 }) == [70, 100]
 }
 
-test "a loose outermost clue moves the estimates at both ends" {
+test "a loose limit outside the closed ranges changes a bound, and no estimate" {
   expect estimates([unknown, on(1850), on(1851), unknown]) == [1849, 1850, 1851, 1852]
-  expect estimates([Range.not_before(0), on(1850), on(1851), unknown]) == [925, 1850, 1851, 2314]
+
+  items = [Range.not_before(0), on(1850), on(1851), unknown]
+  expect estimates(items) == [1849, 1850, 1851, 1852]
+  expect undated.date(items)[0] == Dated { earliest: 0, latest: 1850, estimate: 1849 }
+
+  expect estimates([on(0), on(10), unknown, Range.not_after(1_000_000)]) == [0, 10, 20, 30]
+}
+
+test "the margins are inside the closed ranges, and a limit outside them gets none" {
+  decade = Range.between(1850, 1859)
+  expect estimates([Range.not_before(0), decade, decade, Range.not_after(2027)])
+    == [1850, 1853, 1856, 1859]
+}
+
+test "a limit holds back the items that would pass it" {
+  expect estimates([on(0), on(10), unknown, unknown, Range.not_after(16)]) == [0, 10, 12, 14, 16]
+
+  items = [Range.not_before(1800), unknown, Range.not_after(1810), unknown, on(1850), on(1852)]
+  expect estimates(items) == [1806, 1808, 1810, 1830, 1850, 1852]
+}
+
+test "items on the way to a limit keep to their weights and gaps" {
+  items = [on(100), on(110), unknown, Range.not_after(5000)]
+  gaps = [Gap {}, Gap { weight: 3 }, Gap { least: 15 }]
+  expect undated.date_with_gaps(items, gaps).map(item => item.estimate) == [100, 110, 140, 155]
+}
+
+test "a limit that tightens an enclosed item's bound moves the start of its margin" {
+  expect estimates([Range.not_before(40), Range.between(0, 100), on(100), unknown])
+    == [40, 70, 100, 130]
+}
+
+test "with fewer than two closed ranges, a one-sided clue encloses items and pulls them" {
+  expect estimates([on(1850), unknown, unknown, Range.not_after(1862)]) == [1850, 1853, 1856, 1859]
+  expect estimates([Range.not_before(0), unknown, Range.not_after(100)]) == [25, 50, 75]
+}
+
+test "a closed range counts however wide it is" {
+  expect estimates([Range.between(1800, 1900), on(1850), on(1851), unknown])
+    == [1825, 1850, 1851, 1864]
 }
 
 test "a range moves the estimates only as far as it has to" {
