@@ -1,7 +1,7 @@
 // Compares the estimates with a slow model of README.md's "How estimates are placed". The model
 // takes each item's bounds from the package, since those are proved, and shares no code with it.
 
-import undated { Gap, Range }
+import undated { Dated, Gap, Range }
 
 const most_items = 7
 
@@ -24,8 +24,8 @@ fn range_around(date: Int, clue: Clue) -> Range {
   }
 }
 
-test "the estimates are where the model puts them" (samples: [Sample; most_items], start: i8) {
-  var items = List<Range>(), gaps = List<Gap>(), date = Int(start)
+fn clues_of(samples: [Sample], start: Int) -> (List<Range>, List<Gap>) {
+  var items = List<Range>(), gaps = List<Gap>(), date = start
   for sample in samples {
     date += sample.size
     if not items.is_empty() {
@@ -37,23 +37,75 @@ test "the estimates are where the model puts them" (samples: [Sample; most_items
     }
 
     items.push(range_around(date, sample.clue))
-    expect_as_modeled(items, gaps)
   }
 
-  // Long tails are rare by chance, so they're made by forgetting the outer items' clues.
-  for at in [0, 6, 1, 5, 2] {
-    items[at] = Range.unknown()
-    expect_as_modeled(items, gaps)
+  (items, gaps)
+}
+
+fn closed_positions(items: [Range]) -> List<Int> {
+  var positions = List<Int>()
+  for at, item in items {
+    if item.earliest is not none and item.latest is not none { positions.push(at) }
   }
+
+  positions
+}
+
+test "the estimates are where the model puts them" (samples: [Sample; most_items], start: i8) {
+  (items, gaps) = clues_of(samples, start)
+  for count in 1..=most_items { expect_as_modeled(items[..count], gaps[..count - 1]) }
+
+  // Long tails are rare by chance, so they're made by forgetting the outer items' clues, or just
+  // the side that faces the other items.
+  var forgotten = copy items, one_sided = copy items
+  for at in [0, 6, 1, 5, 2] {
+    forgotten[at] = Range.unknown()
+    expect_as_modeled(forgotten, gaps)
+    if at < most_items / 2 { one_sided[at].latest = none } else { one_sided[at].earliest = none }
+    expect_as_modeled(one_sided, gaps)
+  }
+}
+
+// This compares two calls, so it doesn't depend on the model's idea of where estimates go.
+test "an outermost limit that the estimates keep to changes none of them" (
+  samples: [Sample; most_items],
+  start: i8,
+  room: u32,
+) {
+  (drawn, gaps) = clues_of(samples, start)
+  items = [Range.unknown()] + drawn[1..most_items - 1] + [Range.unknown()]
+  [first, .., last] = closed_positions(items) else return
+  before = undated.date_with_gaps(items, gaps)
+
+  distance = each(0, 1, Int(room), 1 << 62)
+  var limited = copy items
+  if each(true, false) {
+    limited[0] = Range.not_before(before[0].estimate - distance)
+  } else {
+    limited[most_items - 1] = Range.not_after(before[most_items - 1].estimate + distance)
+  }
+
+  after = undated.date_with_gaps(limited, gaps)
+  if bounds_in(after[first..=last]) == bounds_in(before[first..=last]) {
+    expect after.map(item => item.estimate) == before.map(item => item.estimate)
+  }
+}
+
+fn bounds_in(dated: [Dated]) -> List<Range> {
+  dated.map(item => Range { earliest: item.earliest, latest: item.latest })
 }
 
 fn expect_as_modeled(items: [Range], gaps: [Gap]) {
   dated = undated.date_with_gaps(items, gaps)
-  bounds = dated.map(item => Range { earliest: item.earliest, latest: item.latest })
-  expect dated.map(item => item.estimate) == model(items, gaps, bounds)
+  expect dated.map(item => item.estimate) == model(items, gaps, bounds_in(dated))
 }
 
 fn model(items: [Range], gaps: [Gap], bounds: [Range]) -> List<Int> {
+  if closed_positions(items) is [first, .., last] {
+    core = enclosed(bounds[first..last + 1], gaps[first..last])
+    return with_tails(core, first, gaps, bounds)
+  }
+
   opening = items.find_where(item => item.earliest is not none)
   closing = items.find_last_where(item => item.latest is not none)
   if opening is some(first) and closing is some(last) and first < last {
