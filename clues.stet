@@ -84,6 +84,14 @@ spec fn is_first_bad_gap(at: Int, items: [Range], gaps: [Gap]) -> Bool {
   items.all(item => item.makes_sense()) and gaps.find_where(gap => not gap.makes_sense()) == at
 }
 
+// Two or more items have ranges with both ends, and these are the first and the last of them.
+pub spec fn are_outermost_closed(first: Int, last: Int, items: [Range]) -> Bool {
+  0 <= first < last < items.size and every i, item in items {
+    is_closed = item.earliest is not none and item.latest is not none
+    if i == first or i == last { is_closed } else { first < i < last or not is_closed }
+  }
+}
+
 // Whether the dates satisfy every range and gap.
 pub spec fn satisfies(dates: [Int], items: [Range], gaps: [Gap]) -> Bool {
   dates.size == items.size

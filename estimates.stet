@@ -7,7 +7,7 @@ must not panic
 
 part proofs/estimates
 
-import ./clues { Gap, Range, is_valid }
+import ./clues { Gap, Range, are_outermost_closed, is_valid }
 import ./pace { Direction, Length, Pace, half, rounding_keeps_gap }
 import ./spacing { is_spacing, spread }
 import ./windows { Window, are_tight, follows_from, leads_into }
@@ -17,6 +17,13 @@ pub fn estimate(items: [Range], gaps: [Gap], windows: [Window], bounds: [Range])
 
   claim is_valid(result, items, gaps)
   claim if not items.is_empty() { result == propose(items, gaps, windows, bounds) }
+
+  // The items between two closed ranges are spaced from their own windows and gaps alone.
+  claim every first: Int, last: Int {
+    if are_outermost_closed(first, last, items) {
+      result[first..last + 1] == spread_core(windows[first..last + 1], gaps[first..last])
+    }
+  }
 
   if items.is_empty() { return [] }
 

@@ -1,9 +1,11 @@
 // Laws that check the definitions in which the package's claims are written. They say what an
-// unbounded side and a conflict mean for a caller, in terms of the ranges and gaps alone.
+// unbounded side and a conflict mean for a caller, in terms of the ranges and gaps alone. The last
+// law compares two calls, which a claim on the function can't do.
 
-import ./clues { Gap, Range, satisfies }
+import ./clues { Gap, Range, are_outermost_closed, satisfies }
 import ./conflicts { Conflict, least_total, most_total }
 import ./undated { Dated, date_with_gaps }
+import ./windows { tighten }
 
 // Each way to write a range allows the dates that its name says.
 pub proof fn ranges_mean_what_they_say(a: Int, b: Int, date: Int) {
@@ -56,5 +58,47 @@ pub proof fn named_clues_cannot_all_hold(
   prove every i in first..last + 1 { dates[i] - dates[first] >= least_total(gaps[first..i]) }
   if conflict.reason is :too_far {
     prove every i in first..last + 1 { dates[i] - dates[first] <= most_total(gaps[first..i]) }
+  }
+}
+
+// The items from the first closed range to the last keep their estimates, whatever one-sided clues
+// are added, changed or removed, so long as those items' bounds stay the same.
+pub proof fn enclosed_estimates_go_by_bounds(
+  items: [Range],
+  others: [Range],
+  gaps: [Gap],
+  first: Int,
+  last: Int,
+) {
+  require are_outermost_closed(first, last, items), are_outermost_closed(first, last, others)
+
+  claim if date_with_gaps(items, gaps) returns a
+      and date_with_gaps(others, gaps) returns b
+      and have_same_bounds(a, b, first, last) {
+    every i in first..last + 1 { a[i].estimate == b[i].estimate }
+  }
+
+  // An enclosed item is limited on both sides, so its bounds are its window.
+  if date_with_gaps(items, gaps) returns a
+      and date_with_gaps(others, gaps) returns b
+      and have_same_bounds(a, b, first, last) {
+    (ours, theirs) = (tighten(items, gaps), tighten(others, gaps))
+    prove every i in first..last + 1 {
+      a[i].earliest == ours[i].low and a[i].latest == ours[i].high
+    }
+
+    prove every i in first..last + 1 {
+      b[i].earliest == theirs[i].low and b[i].latest == theirs[i].high
+    }
+
+    prove ours[first..last + 1] == theirs[first..last + 1]
+  }
+}
+
+spec fn have_same_bounds(a: [Dated], b: [Dated], first: Int, last: Int) -> Bool {
+  every i, item in a {
+    if first <= i <= last and i < b.size {
+      item.earliest == b[i].earliest and item.latest == b[i].latest
+    }
   }
 }
