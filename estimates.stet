@@ -1,7 +1,7 @@
 // Chooses one valid dating.
 //
-// The core of the list runs from the first item that has an earliest date to the last that has a
-// latest, so clues enclose it. It's spaced first, and the tails on each side continue at its pace.
+// The core of the list is the items that clues enclose. It's spaced first, and the tails on each
+// side continue at its pace. A clue in a tail is only a limit, which holds back what would pass it.
 
 must not panic
 
@@ -65,10 +65,19 @@ fn propose(items: [Range], gaps: [Gap], windows: [Window], bounds: [Range]) -> L
 fn core_of(items: [Range]) -> (Size, Size) {
   claim if items.size > 0 { result.0 <= result.1 < items.size }
 
+  if items.find_where(is_closed) is some(first_closed)
+      and items.find_last_where(is_closed) is some(last_closed)
+      and first_closed < last_closed {
+    return (first_closed, last_closed)
+  }
+
+  // With fewer than two closed ranges there's no other pace to go by, so one-sided clues count.
   last = items.find_last_where(item => item.latest is not none) else 0
   first = items.find_where(item => item.earliest is not none) else last
   (first, max(first, last))
 }
+
+fn is_closed(item: Range) -> Bool { item.earliest is not none and item.latest is not none }
 
 // With no bound at all, dates only mean something relative to each other, and are counted from 0.
 fn middle_of(range: Range) -> Int {
