@@ -6,14 +6,32 @@ import undated { Range }
 const count = 1_000_000
 
 fn main() -> u8 {
+  if spaces_enclosed_items() and spaces_long_tails() { 0 } else { 1 }
+}
+
+fn spaces_enclosed_items() -> Bool {
   var items = List.filled_by(count, at => Range.between(0, at * at))
   items.push(Range.exactly(count * count))
+  is_estimated_at(items, List.filled_by(count + 1, at => at * at))
+}
+
+// The two exact dates in the middle set a pace that would carry every other item past its limit.
+fn spaces_long_tails() -> Bool {
+  later = List.filled_by(count / 2, at => count * count + at * at)
+  earlier = later.reversed().map(date => -date)
+  var items = earlier.map(date => Range.not_before(date)) + later.map(date => Range.not_after(date))
+  items[earlier.size - 1] = Range.exactly(-later[0])
+  items[earlier.size] = Range.exactly(later[0])
+  is_estimated_at(items, earlier + later)
+}
+
+fn is_estimated_at(items: [Range], dates: [Int]) -> Bool {
   for at, item in undated.date(items) {
-    if item.estimate != at * at {
-      Log.line("item {at} is estimated at {item.estimate}, and not at {at * at}")
-      return 1
+    if item.estimate != dates[at] {
+      Log.line("item {at} is estimated at {item.estimate}, and not at {dates[at]}")
+      return false
     }
   }
 
-  0
+  true
 }
