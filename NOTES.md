@@ -1,27 +1,12 @@
 # Notes
 
 ## Open questions
-- **What is a value?** The spec doesn't say. It's an Int in a unit of the caller's choice, such as
-  days or seconds, so that "satisfies every gap" is exact. Fractions need a finer unit.
-- **Does a weight belong to an item or to a gap?** Here it belongs to a gap, and is that gap's
-  likely size compared with the others.
-- **Should a partial clue between two others pull an estimate toward its middle?** Here it doesn't. A
-  range that agrees with even spacing changes nothing, and one that doesn't moves the estimate just
-  far enough, so a lone "1851" may be estimated at 1 January.
-- **Should a loose outermost clue move the estimates?** Here it does, however loose it is, and it
-  changes the pace at the other end too. Unknown, 1850, 1851, unknown gives 1849 and 1852, but if the
-  first is "not before 0" they're 925 and 2314. The other choice is to keep the pace of the dated
-  items, and only use such a clue as a limit.
-- **Should a gap of known size count toward the pace?** Here it does. With 0, 1000, 1010, unknown, and
-  a first gap of exactly 1000, the last is 1515. Leaving that gap out would give 1020.
-- **Should weights stretch a list that has one date or none?** Here they only share out the length
-  that the gaps' limits give it. Two gaps of at least 1, with weights of 1 and 10, are both 1. The
-  other choice is the slowest pace that keeps the proportions, which gives 1 and 10.
-- **Which way should a tie go beyond the last clue?** The spec doesn't say. Here it goes to the earlier
-  date, as everywhere else. The other choice is to round away from the clues.
+None.
 
 ## Rules that must always hold
-A *valid dating* gives each item an Int that satisfies every range and gap.
+A *valid dating* gives each item an Int that satisfies every range and gap. A range is *closed* if
+it has both an earliest and a latest date, as an exact date does. That goes by the item's own range,
+and not by its bounds.
 
 1. An exact date is never altered.
 2. The estimates, taken together, are a valid dating.
@@ -33,8 +18,13 @@ A *valid dating* gives each item an Int that satisfies every range and gap.
 7. Estimates are spaced in proportion to the weights, as nearly as the clues allow. Where the
    outermost items go is decided by the margins and the pace, and not by this rule.
 8. No clues stop the caller's program. A call returns, or fails with something that's true of them.
+9. Where two items have closed ranges, giving an undated first item a "not before", or an undated
+   last item a "not after", changes no estimate, so long as the estimates already keep to it and it
+   moves no enclosed item's bound.
 
 ## Other rules
+- A date is a whole number in the caller's unit. Fractions need a finer unit.
+- A weight belongs to a gap, and is that gap's likely size compared with the others.
 - A gap whose least size is negative is refused, even if the clues could all be met, since it says
   that the items may be out of order.
 - `date` ignores its gap if there are fewer than two items, even if that gap makes no sense.
@@ -42,15 +32,26 @@ A *valid dating* gives each item an Int that satisfies every range and gap.
   the gaps. A gap that's both negative and backward is called negative. Any bad clue hides a conflict.
 - Of several conflicts, the one whose later item comes first is named. Its other item is the one
   that it misses by the most, and on a tie the nearest.
-- The margin inside an outermost range counts as one more gap, with the weight of the gap beside it.
-  It starts at the item's bound, which other clues may have moved inside its own range.
-- Clues *enclose* the items from the first that has an earliest date to the last that has a latest.
-  The average pace is the time between those two items' estimates, over the weights between them.
+- If two or more items have closed ranges, the *enclosed* items run from the first of those to the
+  last. A "not before" or "not after" outside them is only a limit, and gets no margin. It still
+  tightens bounds, and holds back the items that would pass it, so an estimate may sit right on it.
+- With fewer than two closed ranges, the enclosed items run from the first that has an earliest date
+  to the last that has a latest.
+- The margin at each end of the enclosed items counts as one more gap, with the weight of the gap
+  beside it. It starts at the item's bound, which other clues may have moved inside its own range.
+- A partial clue between two others moves an estimate only as far as it has to, so a lone "1851" may
+  be estimated at 1 January.
+- The average pace is the time between the first and last enclosed items' estimates, over the weights
+  between them.
+- A gap of known size counts toward the pace. With 0, 1000, 1010, unknown, and a first gap of exactly
+  1000, the last is 1515. A caller who knows that the gap is unusual can give it a weight.
 - If fewer than two items are enclosed, the rest are counted from the first with an earliest date, or
   else the last with a latest. It's placed in the middle of its bounds, or at its only bound.
-- An estimate that's spaced halfway between two whole dates takes the earlier one. That holds before
-  the first clue and beyond the last too, so exactly 1850, unknown, exactly 1855, unknown gives 1852
-  and 1857.
-- Beyond the clues, the outermost item is placed first, by adding up the gaps and rounding once. If
-  an item on the way would be rounded to a date outside its bounds, the count starts again from that
-  bound. The items on the way are then spaced between the two whole dates, as if both were exact.
+- With one date or none, weights don't lengthen the list. They only share out the length that the
+  gaps' limits give it, so two gaps of at least 1, with weights of 1 and 10, are both 1.
+- A tie goes to the earlier date everywhere. That holds before and beyond the enclosed items too, so
+  exactly 1850, unknown, exactly 1855, unknown gives 1852 and 1857.
+- Outside the enclosed items, the outermost item is placed first, by adding up the gaps and rounding
+  once. If an item on the way would be rounded to a date outside its bounds, the count starts again
+  from that bound. The items on the way are then spaced between the two whole dates, as if both were
+  exact.

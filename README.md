@@ -57,13 +57,25 @@ A call takes O(n log n) time. A million items took 1 to 7 seconds and 200 to 500
 - Gaps are in proportion to their weights, as nearly as the clues allow. If a range or a gap's limit
   holds an item back, the rest are spread evenly around it. Between two exact dates, the sum of
   size² / weight over the gaps is as small as it can be, before the dates are rounded.
-- Where the outermost clues are ranges, a margin is left inside them, so three letters that only
-  share a year divide it into quarters. A very loose limit there, such as "not after today", pulls the
-  estimates a long way, and so does a huge `most`. Leave out a limit that says nothing new.
-- Items that no clues enclose continue at the average pace of the rest. If there's no pace to go by,
-  they reach as far as they would with each gap in the middle of its limits, or at its least if it
-  has no most.
+- A range is *closed* if it has both an earliest and a latest date, as an exact date does. The
+  *enclosed* items run from the first closed range to the last. A margin is left inside those two, so
+  three letters that only share a year divide it into quarters.
+- The other items continue at the average pace of the enclosed ones. A "not before" or "not after"
+  out there is only a limit. It holds back the items that would pass it, so an estimate may sit right
+  on it.
+- With fewer than two closed ranges, the enclosed items run from the first that has an earliest date
+  to the last that has a latest. If that leaves no pace to go by, items reach as far as they would
+  with each gap in the middle of its limits, however large its `most`, or at its least if it has none.
 - With no dates at all, estimates count from 0, and only mean something relative to each other.
+
+The clues can't say how loose is too loose, so a loose one still moves the estimates in two cases:
+- **A closed range counts however wide it is.** Between 1800 and 1900, 1850, 1851, unknown gives 1825,
+  1850, 1851 and 1864.
+- **With fewer than two closed ranges, a one-sided clue still pulls.** 1850, unknown, unknown, not
+  after 1862 gives 1850, 1853, 1856 and 1859.
+
+So give a lifetime as "not before" on the first item and "not after" on the last, and not as a range
+on each item. Not before 1800, 1850, 1851, not after 1900 gives 1849, 1850, 1851 and 1852.
 
 ## What's proved
 Every call returns or fails. None panics or runs forever, whatever its clues, though one could run out
@@ -85,6 +97,8 @@ A *valid dating* gives each item an Int that satisfies every range and gap. For 
 - An `OutOfRange` names two items whose dates really can't both fit, and is chosen in the same way.
 - A `BadClue` names the first clue that makes no sense, and what's wrong with it.
 - Clues that have a valid dating are never refused, unless a gap's least is negative.
+- Where two or more items have closed ranges, adding, changing or removing one-sided clues changes no
+  enclosed item's estimate, so long as the call succeeds and no enclosed item's bound moves.
 
 `date` answers and refuses exactly as `date_with_gaps` does with that gap between each pair, and
 each way to write a `Range` allows the dates that its name says.
@@ -101,8 +115,10 @@ function instead. `stet add` mentions two loops that may not terminate, which ar
 
 ## What's only tested
 - Which stretches are spaced, and between what dates: the margins, the items that count as enclosed,
-  the pace beyond the clues, and where a list with one date or none is put. The estimates are compared
+  the pace outside them, and where a list with one date or none is put. The estimates are compared
   with a slow model of all that, on lists of up to 7 items with small numbers.
+- That a loose limit on the first or last item doesn't move the items outside the closed ranges
+  either. Drawn lists of 7 items are dated with and without one.
 - That spacing at a shared pace gives the least sum of size² / weight.
 - The defaults of a `Gap`, and the wording of failures.
 - That a long list is dated in good time. A script dates a million items. Memory was measured by hand.

@@ -45,6 +45,11 @@ test "a loose limit outside the closed ranges changes a bound, and no estimate" 
   expect estimates([on(0), on(10), unknown, Range.not_after(1_000_000)]) == [0, 10, 20, 30]
 }
 
+test "a lifetime moves no estimate if it's given as a limit at each end" {
+  expect estimates([Range.not_before(1800), on(1850), on(1851), Range.not_after(1900)])
+    == [1849, 1850, 1851, 1852]
+}
+
 test "the margins are inside the closed ranges, and a limit outside them gets none" {
   decade = Range.between(1850, 1859)
   expect estimates([Range.not_before(0), decade, decade, Range.not_after(2027)])
