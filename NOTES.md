@@ -8,6 +8,9 @@ A *valid dating* gives each item an Int that satisfies every range and gap. A ra
 it has both an earliest and a latest date, as an exact date does. That goes by the item's own range,
 and not by its bounds.
 
+Rules 1 to 9 are about `date` and `date_with_gaps`, which never set anything aside. Rules 10 to 12
+are about `judge` and `judge_with_gaps`.
+
 1. An exact date is never altered.
 2. The estimates, taken together, are a valid dating.
 3. No valid dating puts an item outside its bounds.
@@ -21,6 +24,14 @@ and not by its bounds.
 9. Where two items have closed ranges, giving an undated first item a "not before", or an undated
    last item a "not after", changes no estimate, so long as the estimates already keep to it and it
    moves no enclosed item's bound.
+10. A *way out* is a set of ranges, none of them certain, without which no conflict is left, and it
+    costs the sum of their trusts. A range is kept if it's in no cheapest way out, rejected if it's
+    in every one, and otherwise disputed. So a certain range is never set aside, and nothing is set
+    aside from clues that can all be right.
+11. The bounds and estimates are those that `date_with_gaps` gives when the rejected and disputed
+    ranges are made unknown. So rules 1 to 9 hold for the kept ranges.
+12. Every conflict that's reported is true of the caller's own clues, and no clues or trusts stop the
+    caller's program.
 
 ## Other rules
 - A date is a whole number in the caller's unit. Fractions need a finer unit.
@@ -55,3 +66,9 @@ and not by its bounds.
   once. If an item on the way would be rounded to a date outside its bounds, the count starts again
   from that bound. The items on the way are then spaced between the two whole dates, as if both were
   exact.
+- A trust is an Int, like a date, and may be the largest one. A way out's cost may be far beyond that.
+- A trust below 1 is a failure, and not a panic. On an unknown range it's ignored, like any trust.
+- `judge` looks for a bad clue first, then a wrong number of trusts, then the first trust below 1, and
+  then a conflict between certain ranges. An empty list of trusts is a wrong number, unless there are
+  no items.
+- A range that's set aside is never blamed on a rejected one, however near that is.
