@@ -1,0 +1,45 @@
+type Small = Int where 0 <= it <= 4
+type SmallDate = Int where -6 <= it <= 6
+type Budget = Int where 0 <= it <= 12
+
+// An item's range and its price, and the gap after it.
+type Step { low: SmallDate, longer: Small, price: Small, least: Small, slack: Small }
+
+fn cost_at(pieces: [Piece], date: Int) -> i128? {
+  pieces.first_where(piece => piece.low <= date <= piece.high).map(piece => piece.cost)
+}
+
+test "the pieces agree with a cost for each date" (steps: [Step; 6], budget: Budget) {
+  // The table's first entry is for this date, and no step carries a cost past its last.
+  origin = -10
+  var table = List.filled_by(70, at => if at <= 20 { some(i128(0)) } else { none })
+  var pieces: List<Piece> = [Piece { low: origin, high: origin + 20, cost: 0 }]
+  for count, step in steps[..] {
+    (high, most) = (step.low + step.longer, step.least + step.slack)
+    pieces = carry(charge(pieces, step.low, high, step.price, budget), step.least, most)
+    for at, edit entry in table {
+      if entry is some(cost) and not (step.low <= origin + at <= high) {
+        entry = if cost + step.price <= budget { cost + step.price } else { none }
+      }
+    }
+
+    table = List.filled_by(table.size, at => {
+      table[max(at - most, 0)..max(at - step.least + 1, 0)].filter_map(entry => entry).min()
+    })
+
+    for at, entry in table { expect cost_at(pieces, origin + at) == entry }
+
+    // Only a range makes more pieces, which is what limits the time.
+    expect pieces.size <= 2 * count + 3
+  }
+}
+
+test "pieces of the same cost are joined when the dearer dates between them are gone" {
+  pieces = [
+    Piece { low: 0, high: 0, cost: 1 },
+    Piece { low: 1, high: 1, cost: 2 },
+    Piece { low: 2, high: 2, cost: 1 },
+  ]
+  expect carry(pieces, 0, 2) == [Piece { low: 0, high: 4, cost: 1 }]
+  expect carry(pieces, 5, eternity) == [Piece { low: 5, high: dusk, cost: 1 }]
+}
