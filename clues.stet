@@ -9,6 +9,8 @@ pub fn Range.between(earliest: Int, latest: Int) -> Range { Range { earliest, la
 pub fn Range.not_before(earliest: Int) -> Range { Range { earliest } }
 pub fn Range.not_after(latest: Int) -> Range { Range { latest } }
 
+pub fn Range.is_known(self) -> Bool { @earliest is not none or @latest is not none }
+
 pub type Weight = Int where it >= 1
 
 // How much later an item is than the one before it. By default it's only known not to be earlier.

@@ -1,0 +1,38 @@
+// How far the caller trusts each range.
+
+must not panic
+
+import ./clues { Range }
+
+// A level is what it costs to set the range aside, from 1 up. A certain range is never set aside.
+pub type Trust = level(Int) | certain
+
+// Trusts that make no sense. Items are counted from 0.
+pub type BadTrust = wrong_trust_count | below_one(Size)
+
+pub BadTrust is Shown {
+  fn text(self) -> Text {
+    match self {
+      :wrong_trust_count => "there has to be one trust for each item"
+      :below_one(item) => "item {item}'s trust is less than 1"
+    }
+  }
+}
+
+// Trust in an unknown range means nothing, so it can't be wrong.
+pub fn validate_trusts(items: [Range], trusts: [Trust]) fails BadTrust {
+  if trusts.size != items.size { fail :wrong_trust_count }
+  for at, trust in trusts {
+    if items[at].is_known() and trust is :level(level) and level < 1 { fail :below_one(at) }
+  }
+}
+
+// This is more than all the levels of the longest list add up to.
+pub const priceless: i128 = 1 << 120
+
+pub fn Trust.price(self) -> i128 {
+  match self {
+    :level(level) => level
+    :certain => priceless
+  }
+}
