@@ -67,3 +67,21 @@ pub fn charge(pieces: [Piece], low: i128, high: i128, price: i128, budget: i128)
 
   charged
 }
+
+// Whether some date in low..=high is within the budget when its two costs are added. The second
+// list is of mirrored dates, so it's read from its end.
+pub fn can_afford(pieces: [Piece], mirrored: [Piece], low: i128, high: i128, budget: i128) -> Bool {
+  var at = 0, left = mirrored.size
+  while at < pieces.size and left > 0 {
+    (ours, theirs) = (pieces[at], mirrored[left - 1])
+    (their_low, their_high) = (-1 - theirs.high, -1 - theirs.low)
+    if max(low, max(ours.low, their_low)) <= min(high, min(ours.high, their_high))
+        and ours.cost + theirs.cost <= budget {
+      return true
+    }
+
+    if ours.high < their_high { at += 1 } else { left -= 1 }
+  }
+
+  false
+}

@@ -12,6 +12,8 @@ import ./bounds { bounds_of, is_limited_above, is_limited_below }
 import ./clues { is_possible, is_valid, is_well_formed, validate }
 import ./conflicts { check_for_conflicts, is_first_clash }
 import ./estimates { estimate }
+import ./trust { validate_trusts }
+import ./verdicts { kept_ranges, verdicts_of }
 import ./windows { sides_are_possible, tighten }
 
 pub type Range = clues.Range
@@ -21,9 +23,15 @@ pub type BadClue = clues.BadClue
 pub type Conflict = conflicts.Conflict
 pub type Reason = conflicts.Reason
 pub type OutOfRange = conflicts.OutOfRange
+pub type Trust = trust.Trust
+pub type BadTrust = trust.BadTrust
+pub type Verdict = verdicts.Verdict
 
 // What's known of one item. A bound is none if the item is unbounded on that side.
 pub data Dated { earliest: Int?, latest: Int?, estimate: Int }
+
+// What became of one item's range, and what's known of the item from the ranges that are kept.
+pub data Judged { verdict: Verdict, dated: Dated }
 
 // Dates items whose gaps all have the same limits. By default they're only known to be in order.
 pub fn date(items: [Range], gap: Gap = Gap {}) -> List<Dated>
@@ -118,4 +126,26 @@ pub fn date_with_gaps(items: [Range], gaps: [Gap]) -> List<Dated>
     latest: bounds[at].latest,
     estimate: estimates[at],
   })
+}
+
+// Sets aside the ranges that are in doubt, and dates the items from the rest, as date does.
+pub fn judge(items: [Range], gap: Gap = Gap {}, trusts: [Trust]? = none) -> List<Judged>
+    fails BadClue | BadTrust | Conflict | OutOfRange {
+  judge_with_gaps(items, List.filled(max(items.size - 1, 0), gap), trusts)
+}
+
+// The same, given one gap for each pair of neighbors. Without trusts, each range has a level of 1.
+pub fn judge_with_gaps(items: [Range], gaps: [Gap], trusts: [Trust]? = none) -> List<Judged>
+    fails BadClue | BadTrust | Conflict | OutOfRange {
+  all_trusts = if trusts is some(given) {
+    copy given
+  } else {
+    List.filled(items.size, Trust.level(1))
+  }
+
+  validate(items, gaps)
+  validate_trusts(items, all_trusts)
+  all_verdicts = verdicts_of(items, gaps, all_trusts)
+  dated = date_with_gaps(kept_ranges(items, all_verdicts), gaps)
+  List.filled_by(items.size, at => Judged { verdict: all_verdicts[at], dated: dated[at] })
 }

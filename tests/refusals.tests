@@ -1,6 +1,7 @@
 // Which clues a refusal names, when there are several that it could.
 
 import undated { BadClue, Conflict, Gap, OutOfRange, Range }
+import ./pairs { all_conflicts }
 
 const unknown = Range.unknown()
 
@@ -39,32 +40,6 @@ type Few = Int where 0 <= it <= 2
 
 // An item's range, and the gap after it. The numbers are small so that ties are common.
 type Sample { date: Int where 0 <= it <= 6, earlier: Few?, later: Few?, least: Few, longer: Few? }
-
-// Lists every conflict between two items.
-fn all_conflicts(items: [Range], gaps: [Gap]) -> List<Conflict> {
-  var found = List<Conflict>()
-  for first, from in items {
-    for last in first + 1..items.size {
-      between = gaps[first..last]
-      if from.earliest is some(first_date) and items[last].latest is some(last_date) {
-        gap_total = between.sum(gap => gap.least)
-        if last_date - first_date < gap_total {
-          found.push(Conflict { reason: :too_close, first, last, first_date, last_date, gap_total })
-        }
-      }
-
-      if from.latest is some(first_date) and items[last].earliest is some(last_date) {
-        mosts = between.filter_map(gap => gap.most)
-        gap_total = mosts.sum()
-        if mosts.size == between.size and last_date - first_date > gap_total {
-          found.push(Conflict { reason: :too_far, first, last, first_date, last_date, gap_total })
-        }
-      }
-    }
-  }
-
-  found
-}
 
 // Whether the least gaps carry some item's own clue beyond an end of Int.
 fn runs_out_of_int(items: [Range], gaps: [Gap]) -> Bool {

@@ -1,0 +1,133 @@
+// Compares judge_with_gaps with a model that tries every set of ranges as a way out.
+
+import undated { Conflict, Gap, OutOfRange, Range, Trust, Verdict }
+import ./pairs { all_conflicts }
+
+type Few = Int where 0 <= it <= 2
+type SampleTrust = one | two | three | largest | certain
+
+// An item's range and trust, and the gap after it. The numbers are small so that ties are common.
+type Sample {
+  date: Int where 0 <= it <= 12,
+  earlier: Few?,
+  later: Few?,
+  trust: SampleTrust,
+  least: Few,
+  longer: Few?,
+}
+
+table trust_of(trust: SampleTrust) -> Trust {
+  :one     => :level(1)
+  :two     => :level(2)
+  :three   => :level(3)
+  :largest => :level(Int.max_value())
+  :certain => :certain
+}
+
+// A set of items has one bit for each.
+fn has(set: Int, item: Int) -> Bool { (set >> item) & 1 == 1 }
+
+// This is none if the set isn't a way out.
+fn cost_of(set: Int, items: [Range], trusts: [Trust], conflicts: [Conflict]) -> i128? {
+  if not conflicts.all(conflict => has(set, conflict.first) or has(set, conflict.last)) {
+    return none
+  }
+
+  var cost: i128 = 0
+  for at, item in items {
+    if not has(set, at) { continue }
+    :level(level) = trusts[at] else return none
+    if item == Range.unknown() { return none }
+    cost += level
+  }
+
+  cost
+}
+
+// This is none if there's no way out.
+fn model_verdicts(items: [Range], trusts: [Trust], conflicts: [Conflict]) -> List<Verdict>? {
+  ways = List.filled_by(1 << items.size, set => set).filter_map(set => {
+    cost_of(set, items, trusts, conflicts).map(cost => (set, cost))
+  })
+
+  least = try ways.map(way => way.1).min()
+  cheapest = ways.filter(way => way.1 == least)
+  List.filled_by(items.size, at => {
+    count = cheapest.count(way => has(way.0, at))
+    if count == 0 { Verdict.kept } else if count == cheapest.size { :rejected } else { :disputed }
+  })
+}
+
+fn only(items: [Range], is_wanted: fn(Int) -> Bool) -> List<Range> {
+  List.filled_by(items.size, at => if is_wanted(at) { items[at] } else { Range.unknown() })
+}
+
+fn expect_as_modeled(items: [Range], gaps: [Gap], trusts: [Trust]) {
+  conflicts = all_conflicts(items, gaps)
+  verdicts = model_verdicts(items, trusts, conflicts) else {
+    _ = undated.date_with_gaps(
+      only(items, at => trusts[at] is :certain),
+      gaps,
+    ) catch Conflict(expected) {
+      expect undated.judge_with_gaps(items, gaps, trusts) fails Conflict(named)
+        and named == expected
+      return
+    }
+
+    panic("there's a way out unless certain ranges conflict")
+  }
+
+  dated = undated.date_with_gaps(
+    only(items, at => verdicts[at] is :kept),
+    gaps,
+  ) catch OutOfRange(expected) {
+    expect undated.judge_with_gaps(items, gaps, trusts) fails OutOfRange(named)
+      and named == expected
+    return
+  }
+
+  judged = undated.judge_with_gaps(items, gaps, trusts)
+  expect judged.map(item => item.verdict) == verdicts
+  expect judged.map(item => item.dated) == dated
+}
+
+test "the answer agrees with a list of every way out" (samples: [Sample; 8], dropped: Few) {
+  // The ranges lie between -2 and 14, so the last two origins put them right at the ends of Int.
+  origin = each(0, Int.min_value() + 2, Int.max_value() - 14)
+  used = samples[dropped * 3..]
+  items = used.map(sample => Range {
+    earliest: sample.earlier.map(room => origin + sample.date - room),
+    latest: sample.later.map(room => origin + sample.date + room),
+  })
+
+  gaps = used[1..].map(sample => Gap {
+    least: sample.least,
+    most: sample.longer.map(room => sample.least + room),
+  })
+
+  expect_as_modeled(items, gaps, used.map(sample => trust_of(sample.trust)))
+  expect_as_modeled(items, gaps, List.filled(items.size, Trust.level(1)))
+}
+
+table End | date: Int {
+  lowest  | Int.min_value()
+  low     | -1
+  zero    | 0
+  highest | Int.max_value()
+}
+
+type Extreme { earliest: End?, latest: End?, trust: SampleTrust, is_long: Bool, is_open: Bool }
+
+test "it agrees when the dates and gaps are as large as they can be" (samples: [Extreme; 6]) {
+  items = samples[..].map(sample => {
+    earliest = sample.earliest.map(end => end.date)
+    Range { earliest, latest: sample.latest.map(end => max(end.date, earliest else end.date)) }
+  })
+
+  gaps = samples[1..].map(sample => Gap {
+    least: if sample.is_long { Int.max_value() } else { 0 },
+    most: if sample.is_open { none } else { Int.max_value() },
+  })
+
+  expect_as_modeled(items, gaps, samples[..].map(sample => trust_of(sample.trust)))
+}
