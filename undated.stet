@@ -8,6 +8,7 @@ pub module
 
 must not panic
 
+import ./blame { blame }
 import ./bounds { bounds_of, is_limited_above, is_limited_below }
 import ./clues { is_possible, is_valid, is_well_formed, validate }
 import ./conflicts { check_for_conflicts, is_first_clash }
@@ -31,7 +32,11 @@ pub type Verdict = verdicts.Verdict
 pub data Dated { earliest: Int?, latest: Int?, estimate: Int }
 
 // What became of one item's range, and what's known of the item from the ranges that are kept.
-pub data Judged { verdict: Verdict, dated: Dated }
+pub data Judged {
+  verdict: Verdict,
+  conflict: Conflict?,  // Why the range is set aside. It's none if the range is kept.
+  dated: Dated,
+}
 
 // Dates items whose gaps all have the same limits. By default they're only known to be in order.
 pub fn date(items: [Range], gap: Gap = Gap {}) -> List<Dated>
@@ -147,5 +152,10 @@ pub fn judge_with_gaps(items: [Range], gaps: [Gap], trusts: [Trust]? = none) -> 
   validate_trusts(items, all_trusts)
   all_verdicts = verdicts_of(items, gaps, all_trusts)
   dated = date_with_gaps(kept_ranges(items, all_verdicts), gaps)
-  List.filled_by(items.size, at => Judged { verdict: all_verdicts[at], dated: dated[at] })
+  reasons = blame(items, gaps, all_verdicts)
+  List.filled_by(items.size, at => Judged {
+    verdict: all_verdicts[at],
+    conflict: reasons[at],
+    dated: dated[at],
+  })
 }

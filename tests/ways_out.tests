@@ -58,6 +58,18 @@ fn model_verdicts(items: [Range], trusts: [Trust], conflicts: [Conflict]) -> Lis
   })
 }
 
+fn model_conflict(at: Int, verdicts: [Verdict], conflicts: [Conflict]) -> Conflict? {
+  if verdicts[at] is :kept { return none }
+  own = conflicts.filter(conflict => conflict.first == at or conflict.last == at)
+  for verdict in [Verdict.kept, :disputed] {
+    against = own.filter(conflict => verdicts[conflict.first + conflict.last - at] == verdict)
+    ranked = against.sorted_by(conflict => (conflict.last - conflict.first, conflict.first))
+    if ranked.first() is some(nearest) { return nearest }
+  }
+
+  panic("a range that's set aside conflicts with a kept or a disputed one")
+}
+
 fn only(items: [Range], is_wanted: fn(Int) -> Bool) -> List<Range> {
   List.filled_by(items.size, at => if is_wanted(at) { items[at] } else { Range.unknown() })
 }
@@ -89,6 +101,9 @@ fn expect_as_modeled(items: [Range], gaps: [Gap], trusts: [Trust]) {
   judged = undated.judge_with_gaps(items, gaps, trusts)
   expect judged.map(item => item.verdict) == verdicts
   expect judged.map(item => item.dated) == dated
+  for at, item in judged {
+    expect item.conflict == model_conflict(at, verdicts, conflicts)
+  }
 }
 
 test "the answer agrees with a list of every way out" (samples: [Sample; 8], dropped: Few) {
