@@ -3,6 +3,8 @@
 
 must not panic
 
+part proofs/costs
+
 // Far beyond any date that a range and the gaps can lead to, so these stand for the open sides.
 pub const dawn: i128 = -(1 << 120)
 pub const dusk: i128 = (1 << 120) - 1
@@ -10,15 +12,36 @@ pub const dusk: i128 = (1 << 120) - 1
 // No two dates are this far apart, so it stands for the most of gaps that have none.
 pub const eternity: i128 = 1 << 121
 
+// No price or budget is more than this.
+pub const max_cost: i128 = 1 << 120
+
 // The dates from low to high, which all cost the same.
 pub data Piece { low: i128, high: i128, cost: i128 }
 
 // The costs of an item that comes from least to most later. Each date takes the cheapest that leads
 // to it.
 pub fn carry(pieces: [Piece], least: i128, most: i128) -> List<Piece> {
+  proved require are_in_order(pieces) and 0 <= least <= most <= eternity
+
+  claim are_in_order(result)
+  claim every date: i128, cost: i128 {
+    offers(result, date, cost) == leads_to(pieces, least, most, date, cost)
+  }
+
   var carried = List<Piece>()
   carried.reserve(pieces.size)
-  for piece in pieces {
+  for at, piece in pieces {
+    invariant are_in_order(carried)
+    invariant if at == 0 {
+      carried.is_empty()
+    } else {
+      rise_from(carried, pieces[at - 1].low + least) and end_by(carried, pieces[at - 1].high + most)
+    }
+
+    invariant every date: i128, cost: i128 {
+      offers(carried, date, cost) == leads_to(pieces[..at], least, most, date, cost)
+    }
+
     wider = Piece { low: piece.low + least, high: min(piece.high + most, dusk), cost: piece.cost }
     if wider.low <= dusk { overlay(edit carried, wider) }
   }
@@ -29,10 +52,24 @@ pub fn carry(pieces: [Piece], least: i128, most: i128) -> List<Piece> {
 // Adds a piece that ends no sooner than the others, and leaves the cheaper wherever it overlaps
 // them. From its start on, their costs only rise, so those that it undercuts are the last ones.
 fn overlay(edit pieces: List<Piece>, piece: Piece) {
+  proved require are_in_order(pieces) and piece.makes_sense()
+  proved require rise_from(pieces, piece.low) and end_by(pieces, piece.high)
+
+  claim are_in_order(pieces) and rise_from(pieces, piece.low) and end_by(pieces, piece.high)
+  claim every date: i128, cost: i128 {
+    offers(pieces, date, cost) == (offers(old pieces, date, cost) or piece.offers(date, cost))
+  }
+
   while pieces.last() is some(last) and last.low >= piece.low and last.cost >= piece.cost {
+    invariant are_in_order(pieces) and rise_from(pieces, piece.low) and end_by(pieces, piece.high)
+    invariant every date: i128, cost: i128 {
+      piece.offers(date, cost) or offers(pieces, date, cost) == offers(old pieces, date, cost)
+    }
+
     _ = pieces.pop()
   }
 
+  proof last_cost_is_enough(pieces, piece.low)
   end = pieces.size - 1
   if pieces.is_empty() or pieces[end].high < piece.low {
     pieces.push(piece)
@@ -48,9 +85,25 @@ fn overlay(edit pieces: List<Piece>, piece: Piece) {
 
 // Adds the price to each date outside low..=high, and drops those that it takes over the budget.
 pub fn charge(pieces: [Piece], low: i128, high: i128, price: i128, budget: i128) -> List<Piece> {
+  proved require are_in_order(pieces) and dawn <= low <= high <= dusk
+  proved require 0 <= price <= max_cost and budget <= max_cost
+
+  claim are_in_order(result)
+  claim every date: i128, cost: i128 {
+    paid = if low <= date <= high { cost } else { min(cost, budget) - price }
+    offers(result, date, cost) == offers(pieces, date, paid)
+  }
+
   var charged = List<Piece>()
   charged.reserve(pieces.size)
-  for piece in pieces {
+  for at, piece in pieces {
+    invariant are_in_order(charged)
+    invariant if at == 0 { charged.is_empty() } else { end_by(charged, pieces[at - 1].high) }
+    invariant every date: i128, cost: i128 {
+      paid = if low <= date <= high { cost } else { min(cost, budget) - price }
+      offers(charged, date, cost) == offers(pieces[..at], date, paid)
+    }
+
     cost = piece.cost + price
     if piece.low < low and cost <= budget {
       charged.push(Piece { low: piece.low, high: min(piece.high, low - 1), cost })
@@ -71,12 +124,31 @@ pub fn charge(pieces: [Piece], low: i128, high: i128, price: i128, budget: i128)
 // Whether some date in low..=high is within the budget when its two costs are added. The second
 // list is of mirrored dates, so it's read from its end.
 pub fn can_afford(pieces: [Piece], mirrored: [Piece], low: i128, high: i128, budget: i128) -> Bool {
+  proved require are_in_order(pieces) and are_in_order(mirrored)
+
+  claim result == any date: i128, cost: i128 {
+    low <= date <= high
+      and offers(pieces, date, cost)
+      and offers(mirrored, -1 - date, budget - cost)
+  }
+
   var at = 0, left = mirrored.size
   while at < pieces.size and left > 0 {
+    invariant 0 <= at <= pieces.size and 0 <= left <= mirrored.size
+    invariant every i in 0..pieces.size {
+      every j in 0..mirrored.size {
+        if i < at or j >= left { not pieces[i].meets(mirrored[j], low, high, budget) }
+      }
+    }
+
+    decreases pieces.size - at + left
+
     (ours, theirs) = (pieces[at], mirrored[left - 1])
     (their_low, their_high) = (-1 - theirs.high, -1 - theirs.low)
     if max(low, max(ours.low, their_low)) <= min(high, min(ours.high, their_high))
         and ours.cost + theirs.cost <= budget {
+      spec shared = max(low, max(ours.low, their_low))
+      prove offers(pieces, shared, ours.cost) and offers(mirrored, -1 - shared, budget - ours.cost)
       return true
     }
 
@@ -85,3 +157,27 @@ pub fn can_afford(pieces: [Piece], mirrored: [Piece], low: i128, high: i128, bud
 
   false
 }
+
+// Whether the date can be had for this cost or less.
+pub spec fn offers(pieces: [Piece], date: Int, cost: Int) -> Bool {
+  any piece in pieces { piece.offers(date, cost) }
+}
+
+pub spec fn Piece.offers(self, date: Int, cost: Int) -> Bool {
+  @low <= date <= @high and @cost <= cost
+}
+
+// Whether some date that's from least to most before this one can.
+pub spec fn leads_to(pieces: [Piece], least: Int, most: Int, date: Int, cost: Int) -> Bool {
+  date <= dusk and any piece in pieces {
+    piece.low + least <= date <= piece.high + most and piece.cost <= cost
+  }
+}
+
+pub spec fn are_in_order(pieces: [Piece]) -> Bool {
+  (every piece in pieces { piece.makes_sense() }) and every j in 0..pieces.size {
+    every i in 0..j { pieces[i].high < pieces[j].low }
+  }
+}
+
+spec fn Piece.makes_sense(self) -> Bool { dawn <= @low <= @high <= dusk and 0 <= @cost <= max_cost }
