@@ -4,7 +4,7 @@ must not panic
 
 import ./clues { Gap, Range }
 import ./conflicts { Conflict }
-import ./verdicts { Verdict }
+import ./ways { Verdict }
 
 // Returns a conflict for each item, or none where it's kept.
 pub fn blame(items: [Range], gaps: [Gap], verdicts: [Verdict]) -> List<Conflict?> {

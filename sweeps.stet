@@ -6,17 +6,15 @@
 
 must not panic
 
-import ./clues { Gap, Range }
+import ./clues { Range }
 import ./costs { Piece, carry, charge, dawn, dusk, eternity }
-import ./trust { Trust }
-
-pub data Evidence { items: [Range], gaps: [Gap], trusts: [Trust] }
+import ./ways { Evidence }
 
 // What the ranges before an item cost, for each of that item's dates.
 pub data Sweep { at: Size = 0, pieces: List<Piece> = [Piece { low: dawn, high: dusk, cost: 0 }] }
 
 // Goes on to a later item, and leaves out the dates that cost more than the budget.
-pub fn Sweep.moved_to(self, end: Size, evidence: Evidence, budget: i128) -> Sweep {
+pub fn Sweep.moved_to(take self, end: Size, evidence: Evidence, budget: i128) -> Sweep {
   // The gaps are added up as far as the next range, so an undated item takes no pass over the
   // pieces.
   var pieces = @pieces, least: i128 = 0, most: i128 = 0

@@ -1,3 +1,6 @@
+import ./clues { Gap }
+import ./trust { Trust }
+
 fn cost(dates: [Int?], gap: Gap, trusts: [Trust]) -> i128 {
   items = dates.map(date => Range { earliest: date, latest: date })
   cheapest_cost(Evidence { items, gaps: List.filled(dates.size - 1, gap), trusts })

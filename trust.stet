@@ -21,6 +21,9 @@ pub BadTrust is Shown {
 
 // Trust in an unknown range means nothing, so it can't be wrong.
 pub fn validate_trusts(items: [Range], trusts: [Trust]) fails BadTrust {
+  claim succeeds == are_sensible(items, trusts)
+  claim if fails problem { problem.is_first_in(items, trusts) }
+
   if trusts.size != items.size { fail :wrong_trust_count }
   for at, trust in trusts {
     if items[at].is_known() and trust is :level(level) and level < 1 { fail :below_one(at) }
@@ -35,4 +38,20 @@ pub fn Trust.price(self) -> i128 {
     :level(level) => level
     :certain => priceless
   }
+}
+
+// There's a trust for each item, and none in a known range is below 1.
+pub spec fn are_sensible(items: [Range], trusts: [Trust]) -> Bool {
+  trusts.size == items.size and every i, trust in trusts { trust.suits(items[i]) }
+}
+
+spec fn Trust.suits(self, item: Range) -> Bool {
+  if item.is_known() and self is :level(level) { level >= 1 }
+}
+
+pub spec fn BadTrust.is_first_in(self, items: [Range], trusts: [Trust]) -> Bool {
+  :below_one(at) = self else return trusts.size != items.size
+  at < items.size == trusts.size
+    and not trusts[at].suits(items[at])
+    and every i in 0..at { trusts[i].suits(items[i]) }
 }

@@ -15,6 +15,7 @@ import ./conflicts { check_for_conflicts, is_first_clash }
 import ./estimates { estimate }
 import ./trust { validate_trusts }
 import ./verdicts { kept_ranges, verdicts_of }
+import ./ways
 import ./windows { sides_are_possible, tighten }
 
 pub type Range = clues.Range
@@ -26,7 +27,7 @@ pub type Reason = conflicts.Reason
 pub type OutOfRange = conflicts.OutOfRange
 pub type Trust = trust.Trust
 pub type BadTrust = trust.BadTrust
-pub type Verdict = verdicts.Verdict
+pub type Verdict = ways.Verdict
 
 // What's known of one item. A bound is none if the item is unbounded on that side.
 pub data Dated { earliest: Int?, latest: Int?, estimate: Int }

@@ -5,11 +5,9 @@ must not panic
 import ./clues { Gap, Range }
 import ./conflicts { Conflict, check_for_conflicts }
 import ./costs { Piece, can_afford, dawn, dusk }
-import ./sweeps { Evidence, Sweep, cheapest_cost, high_of, low_of }
+import ./sweeps { Sweep, cheapest_cost, high_of, low_of }
 import ./trust { Trust }
-
-// Whether an item's range is in no cheapest way out, in every one, or in some but not all.
-pub type Verdict = kept | rejected | disputed
+import ./ways { Evidence, Verdict }
 
 pub fn verdicts_of(items: [Range], gaps: [Gap], trusts: [Trust]) -> List<Verdict> fails Conflict {
   if not has_conflict(items, gaps) { return List.filled(items.size, Verdict.kept) }
