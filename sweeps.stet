@@ -6,19 +6,44 @@
 
 must not panic
 
+part proofs/sweeps
+
 import ./clues { Range }
-import ./costs { Piece, carry, charge, dawn, dusk, eternity }
+import ./costs { Piece, are_in_order, carry, charge, dawn, dusk, eternity, leads_to, offers }
+import ./datings {
+  can_leave, can_reach, cost_is_limited, datings_give_ways_out, has_dating, has_way_out,
+  more_reaches_too, toll, ways_out_give_datings,
+}
+import ./trust { priceless }
 import ./ways { Evidence }
 
 // What the ranges before an item cost, for each of that item's dates.
 pub data Sweep { at: Size = 0, pieces: List<Piece> = [Piece { low: dawn, high: dusk, cost: 0 }] }
 
+pub spec fn Sweep.is_right(self, evidence: Evidence, budget: Int) -> Bool {
+  evidence.makes_sense()
+    and @at < evidence.items.size
+    and 0 <= budget < priceless
+    and are_in_order(@pieces)
+    and every date: i128, cost: i128 {
+      offers(@pieces, date, cost) == can_reach(evidence, @at, date, min(cost, budget))
+    }
+}
+
 // Goes on to a later item, and leaves out the dates that cost more than the budget.
 pub fn Sweep.moved_to(take self, end: Size, evidence: Evidence, budget: i128) -> Sweep {
+  proved require @is_right(evidence, budget) and @at <= end < evidence.items.size
+  claim result.at == end and result.is_right(evidence, budget)
+
   // The gaps are added up as far as the next range, so an undated item takes no pass over the
   // pieces.
   var pieces = @pieces, least: i128 = 0, most: i128 = 0
   for at in @at..end {
+    invariant are_in_order(pieces)
+      and 0 <= least <= most <= eternity
+      and least <= at * Int.max_value()
+    invariant arrive(pieces, least, most, at, evidence, budget)
+
     if evidence.items[at].is_known() {
       pieces = pay_for(at, carry(pieces, least, most), evidence, budget)
       least = 0
@@ -26,6 +51,8 @@ pub fn Sweep.moved_to(take self, end: Size, evidence: Evidence, budget: i128) ->
     }
 
     gap = evidence.gaps[at]
+    prove depart(pieces, least, most, at, evidence, budget)
+    proof gap_is_crossed(pieces, least, most, at, evidence, budget)
     least += gap.least
     most = if gap.most is some(size) { min(most + size, eternity) } else { eternity }
   }
@@ -34,6 +61,9 @@ pub fn Sweep.moved_to(take self, end: Size, evidence: Evidence, budget: i128) ->
 }
 
 fn pay_for(at: Size, pieces: [Piece], evidence: Evidence, budget: i128) -> List<Piece> {
+  proved require Sweep { at, pieces }.is_right(evidence, budget) and evidence.items[at].is_known()
+  claim are_in_order(result) and depart(result, 0, 0, at, evidence, budget)
+
   item = evidence.items[at]
   charge(pieces, low_of(item), high_of(item), evidence.trusts[at].price(), budget)
 }
@@ -46,15 +76,23 @@ pub fn high_of(item: Range) -> i128 {
   if item.latest is some(date) { date } else { dusk }
 }
 
-// There has to be an item, and the certain ranges mustn't conflict.
 pub fn cheapest_cost(evidence: Evidence) -> i128 {
+  proved require evidence.makes_sense() and evidence.items.size > 0
+  proved require any set: List<Bool> { evidence.is_way_out(set) }
+
+  claim 0 <= result < priceless and evidence.is_least_cost(result)
+
   last = evidence.items.size - 1
 
   // A small budget leaves few pieces, so a long list with few wrong dates is swept quickly.
   var budget: i128 = 1
   loop {
+    invariant 1 <= budget <= 1 << 115
+    decreases (1 << 115) - budget
+
     var pieces = Sweep {}.moved_to(last, evidence, budget).pieces
     if evidence.items[last].is_known() { pieces = pay_for(last, pieces, evidence, budget) }
+    proof last_pieces_are_ways_out(pieces, evidence, budget)
     if pieces.min_by(piece => piece.cost) is some(cheapest) { return cheapest.cost }
     budget *= 16
   }

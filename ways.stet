@@ -54,6 +54,10 @@ pub spec fn Evidence.costs_at_least(self, cost: Int) -> Bool {
   }
 }
 
+pub spec fn Evidence.is_least_cost(self, cost: Int) -> Bool {
+  @costs_at_least(cost) and any set: List<Bool> { @is_way_out(set) and @cost(set) == cost }
+}
+
 pub spec fn Evidence.verdict(self, at: Int) -> Verdict {
   if not @has_cheapest(at, true) { return :kept }
   if @has_cheapest(at, false) { :disputed } else { :rejected }
