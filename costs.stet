@@ -126,11 +126,7 @@ pub fn charge(pieces: [Piece], low: i128, high: i128, price: i128, budget: i128)
 pub fn can_afford(pieces: [Piece], mirrored: [Piece], low: i128, high: i128, budget: i128) -> Bool {
   proved require are_in_order(pieces) and are_in_order(mirrored)
 
-  claim result == any date: i128, cost: i128 {
-    low <= date <= high
-      and offers(pieces, date, cost)
-      and offers(mirrored, -1 - date, budget - cost)
-  }
+  claim result == is_affordable(pieces, mirrored, low, high, budget)
 
   var at = 0, left = mirrored.size
   while at < pieces.size and left > 0 {
@@ -171,6 +167,20 @@ pub spec fn Piece.offers(self, date: Int, cost: Int) -> Bool {
 pub spec fn leads_to(pieces: [Piece], least: Int, most: Int, date: Int, cost: Int) -> Bool {
   date <= dusk and any piece in pieces {
     piece.low + least <= date <= piece.high + most and piece.cost <= cost
+  }
+}
+
+pub spec fn is_affordable(
+  pieces: [Piece],
+  mirrored: [Piece],
+  low: Int,
+  high: Int,
+  budget: Int,
+) -> Bool {
+  any date: i128, cost: i128 {
+    low <= date <= high
+      and offers(pieces, date, cost)
+      and offers(mirrored, -1 - date, budget - cost)
   }
 }
 

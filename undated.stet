@@ -15,7 +15,7 @@ import ./conflicts { check_for_conflicts, is_first_clash }
 import ./estimates { estimate }
 import ./trust { validate_trusts }
 import ./verdicts { kept_ranges, verdicts_of }
-import ./ways
+import ./ways { Evidence }
 import ./windows { sides_are_possible, tighten }
 
 pub type Range = clues.Range
@@ -151,7 +151,7 @@ pub fn judge_with_gaps(items: [Range], gaps: [Gap], trusts: [Trust]? = none) -> 
 
   validate(items, gaps)
   validate_trusts(items, all_trusts)
-  all_verdicts = verdicts_of(items, gaps, all_trusts)
+  all_verdicts = verdicts_of(Evidence { items, gaps, trusts: all_trusts })
   dated = date_with_gaps(kept_ranges(items, all_verdicts), gaps)
   reasons = blame(items, gaps, all_verdicts)
   List.filled_by(items.size, at => Judged {

@@ -2,23 +2,58 @@
 
 must not panic
 
-import ./clues { Gap, Range }
-import ./conflicts { Conflict, check_for_conflicts }
-import ./costs { Piece, can_afford, dawn, dusk }
+part proofs/verdicts
+
+import ./clues { Gap, Range, is_well_formed }
+import ./conflicts { Conflict, check_for_conflicts, has_no_clash_before, is_first_clash }
+import ./costs { Piece, are_in_order, can_afford, dawn, dusk, is_affordable, offers }
+import ./datings {
+  can_leave, can_reach, cost_is_limited, datings_give_ways_out, empty_set_is_free, has_dating, toll,
+  ways_out_give_datings,
+}
 import ./sweeps { Sweep, cheapest_cost, high_of, low_of }
-import ./trust { Trust }
-import ./ways { Evidence, Verdict }
+import ./trust { priceless }
+import ./ways { Evidence, Verdict, are_in_conflict }
 
-pub fn verdicts_of(items: [Range], gaps: [Gap], trusts: [Trust]) -> List<Verdict> fails Conflict {
-  if not has_conflict(items, gaps) { return List.filled(items.size, Verdict.kept) }
+pub fn verdicts_of(evidence: Evidence) -> List<Verdict> fails Conflict {
+  proved require evidence.makes_sense()
 
-  certain =
-    List.filled_by(items.size, at => if trusts[at] is :certain { items[at] } else { Range {} })
-  check_for_conflicts(certain, gaps)
-  weigh(Evidence { items, gaps, trusts })
+  claim if succeeds { evidence.has_verdicts(result) }
+  claim fails == evidence.has_certain_conflict()
+  claim if fails conflict {
+    conflict.is_true_of(certain_ranges(evidence), evidence.gaps)
+      and is_first_clash(
+        :conflict,
+        conflict.first,
+        conflict.last,
+        certain_ranges(evidence),
+        evidence.gaps,
+      )
+  }
+
+  if not has_conflict(evidence.items, evidence.gaps) {
+    proof nothing_is_set_aside(evidence)
+    return List.filled(evidence.items.size, Verdict.kept)
+  }
+
+  check_for_conflicts(certain_ranges(evidence), evidence.gaps)
+  proof all_the_rest_is_a_way_out(evidence)
+  weigh(evidence)
+}
+
+// The ranges, with those that aren't certain made unknown.
+pub fn certain_ranges(evidence: Evidence) -> List<Range> {
+  proved require evidence.trusts.size == evidence.items.size
+
+  List.filled_by(evidence.items.size, at => {
+    if evidence.trusts[at] is :certain { evidence.items[at] } else { Range {} }
+  })
 }
 
 fn has_conflict(items: [Range], gaps: [Gap]) -> Bool {
+  proved require is_well_formed(items, gaps)
+  claim result == not has_no_clash_before(:conflict, items.size, items, gaps)
+
   check_for_conflicts(items, gaps) catch _ { return true }
   false
 }
@@ -26,18 +61,31 @@ fn has_conflict(items: [Range], gaps: [Gap]) -> Bool {
 // Each range is judged by a sweep of the items before it and a sweep of those after it, which is
 // the same job on the mirrored list.
 fn weigh(evidence: Evidence) -> List<Verdict> {
+  proved require evidence.makes_sense() and evidence.items.size > 0
+  proved require any set: List<Bool> { evidence.is_way_out(set) }
+
+  claim evidence.has_verdicts(result)
+
   cheapest = cheapest_cost(evidence)
   count = evidence.items.size
   items = evidence.items.reversed().map(mirror)
   gaps = evidence.gaps.reversed()
   trusts = evidence.trusts.reversed()
   mirrored = Evidence { items, gaps, trusts }
+  prove are_mirrored(evidence, mirrored) and mirrored.makes_sense()
 
   var verdicts = List.filled(count, Verdict.kept), saved = List<Sweep>(), after = Sweep {}
   for at in reverse 0..count {
+    invariant every sweep in saved { sweep.is_right(evidence, cheapest) }
+    invariant after.is_right(mirrored, cheapest) and after.at <= count - at
+    invariant verdicts.size == count and every i, verdict in verdicts {
+      verdict == if i >= at { evidence.verdict(i) } else { :kept }
+    }
+
     if not evidence.items[at].is_known() { continue }
     before = rewind(edit saved, at, evidence, cheapest)
     after = after.moved_to(count - 1 - at, mirrored, cheapest)
+    proof mirrored_sweep_leaves(after, evidence, mirrored, cheapest)
     verdicts[at] = verdict_at(at, before.pieces, after.pieces, evidence, cheapest)
   }
 
@@ -55,9 +103,28 @@ fn mirror(item: Range) -> Range {
 // Returns the sweep up to an item, for a caller that goes back through the list. Saving every sweep
 // would take quadratic memory, so this saves one each time that it halves the distance left.
 fn rewind(edit saved: List<Sweep>, at: Size, evidence: Evidence, budget: i128) -> Sweep {
+  proved require evidence.makes_sense() and at < evidence.items.size and 0 <= budget < priceless
+  proved require every sweep in saved { sweep.is_right(evidence, budget) }
+
+  claim result.at == at and result.is_right(evidence, budget)
+  claim every sweep in saved { sweep.is_right(evidence, budget) }
+
+  prove Sweep {}.is_right(evidence, budget)
   var sweep = saved.pop() else Sweep {}
-  while sweep.at > at { sweep = saved.pop() else Sweep {} }
+  while sweep.at > at {
+    invariant sweep.is_right(evidence, budget)
+      and every other in saved { other.is_right(evidence, budget) }
+    decreases saved.size + min(sweep.at, 1)
+
+    sweep = saved.pop() else Sweep {}
+  }
+
   while sweep.at < at {
+    invariant sweep.is_right(evidence, budget)
+      and every other in saved { other.is_right(evidence, budget) }
+    invariant sweep.at <= at
+    decreases at - sweep.at
+
     next = sweep.moved_to(at - (at - sweep.at) / 2, evidence, budget)
     saved.push(replace(edit sweep, next))
   }
@@ -72,6 +139,16 @@ fn verdict_at(
   evidence: Evidence,
   cheapest: i128,
 ) -> Verdict {
+  proved require Sweep { at, pieces: before }.is_right(evidence, cheapest)
+    and evidence.items[at].is_known()
+  proved require are_in_order(after) and leave(after, at, evidence, cheapest)
+  proved require evidence.is_least_cost(cheapest)
+
+  claim result == evidence.verdict(at)
+
+  proof pieces_give_datings(before, after, at, evidence, cheapest)
+  proof datings_give_cheapest(evidence, at, true, cheapest)
+  proof datings_give_cheapest(evidence, at, false, cheapest)
   item = evidence.items[at]
   can_go = can_afford(before, after, dawn, dusk, cheapest - evidence.trusts[at].price())
   if not can_go { return :kept }
@@ -84,5 +161,7 @@ fn verdict_at(
 
 // The ranges, with those that are set aside made unknown.
 pub fn kept_ranges(items: [Range], verdicts: [Verdict]) -> List<Range> {
+  proved require verdicts.size == items.size
+
   List.filled_by(items.size, at => if verdicts[at] is :kept { items[at] } else { Range {} })
 }

@@ -21,6 +21,16 @@ pub spec fn are_in_conflict(a: Int, b: Int, items: [Range], gaps: [Gap]) -> Bool
     and miss(:conflict, min(a, b), max(a, b), items, gaps) > 0
 }
 
+pub spec fn Evidence.has_certain_conflict(self) -> Bool {
+  any last in 0..@trusts.size {
+    any first in 0..last {
+      @trusts[first] is :certain
+        and @trusts[last] is :certain
+        and are_in_conflict(first, last, @items, @gaps)
+    }
+  }
+}
+
 pub spec fn Evidence.may_set_aside(self, at: Int) -> Bool {
   @items[at].is_known() and @trusts[at] is not :certain
 }
@@ -56,6 +66,13 @@ pub spec fn Evidence.costs_at_least(self, cost: Int) -> Bool {
 
 pub spec fn Evidence.is_least_cost(self, cost: Int) -> Bool {
   @costs_at_least(cost) and any set: List<Bool> { @is_way_out(set) and @cost(set) == cost }
+}
+
+// There's a cheapest way out, and each item has the verdict that's defined below.
+pub spec fn Evidence.has_verdicts(self, verdicts: [Verdict]) -> Bool {
+  (any set: List<Bool> { @is_cheapest(set) })
+    and verdicts.size == @items.size
+    and every i, verdict in verdicts { verdict == @verdict(i) }
 }
 
 pub spec fn Evidence.verdict(self, at: Int) -> Verdict {
