@@ -19,6 +19,16 @@ pub BadTrust is Shown {
   }
 }
 
+pub fn trusts_or_default(items: [Range], trusts: [Trust]?) -> List<Trust> {
+  claim if trusts is some(given) {
+    result == given
+  } else {
+    result.size == items.size and every trust in result { trust is :level(1) }
+  }
+
+  if trusts is some(given) { copy given } else { List.filled(items.size, Trust.level(1)) }
+}
+
 // Trust in an unknown range means nothing, so it can't be wrong.
 pub fn validate_trusts(items: [Range], trusts: [Trust]) fails BadTrust {
   claim succeeds == are_sensible(items, trusts)

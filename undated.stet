@@ -8,13 +8,15 @@ pub module
 
 must not panic
 
-import ./blame { blame }
+import ./blame { blame, is_reason }
 import ./bounds { bounds_of, is_limited_above, is_limited_below }
 import ./clues { is_possible, is_valid, is_well_formed, validate }
 import ./conflicts { check_for_conflicts, is_first_clash }
 import ./estimates { estimate }
-import ./trust { validate_trusts }
-import ./verdicts { kept_ranges, verdicts_of }
+import ./trust { are_sensible, trusts_or_default, validate_trusts }
+import ./verdicts {
+  certain_ranges, each_doubt_has_a_rival, kept_ranges, kept_ranges_agree, verdicts_of,
+}
 import ./ways { Evidence }
 import ./windows { sides_are_possible, tighten }
 
@@ -137,21 +139,91 @@ pub fn date_with_gaps(items: [Range], gaps: [Gap]) -> List<Dated>
 // Sets aside the ranges that are in doubt, and dates the items from the rest, as date does.
 pub fn judge(items: [Range], gap: Gap = Gap {}, trusts: [Trust]? = none) -> List<Judged>
     fails BadClue | BadTrust | Conflict | OutOfRange {
+  spec gaps = range_list(1, items.size).map(_ => gap)
+
+  // It answers and refuses just as judge_with_gaps does, so all that's claimed there holds here.
+  claim if judge_with_gaps(items, gaps, trusts) returns judged { succeeds and result == judged }
+  claim if judge_with_gaps(items, gaps, trusts) fails expected {
+    fails problem and problem == expected
+  }
+
+  claim never fails :wrong_gap_count
+
+  claim never panics
+  claim terminates
+
   judge_with_gaps(items, List.filled(max(items.size - 1, 0), gap), trusts)
 }
 
 // The same, given one gap for each pair of neighbors. Without trusts, each range has a level of 1.
 pub fn judge_with_gaps(items: [Range], gaps: [Gap], trusts: [Trust]? = none) -> List<Judged>
     fails BadClue | BadTrust | Conflict | OutOfRange {
-  all_trusts = if trusts is some(given) {
-    copy given
-  } else {
-    List.filled(items.size, Trust.level(1))
+  spec evidence = Evidence { items, gaps, trusts: trusts_or_default(items, trusts) }
+
+  // The verdicts are as defined, and each range that's set aside has its nearest conflict.
+  claim if succeeds { evidence.has_verdicts(result.map(item => item.verdict)) }
+  claim if succeeds {
+    every i, item in result {
+      is_reason(item.conflict, i, result.map(each => each.verdict), items, gaps)
+    }
   }
 
+  // Given those verdicts, it answers and refuses just as date_with_gaps does for the kept ranges.
+  claim every judged: List<Verdict> {
+    if evidence.makes_sense() and evidence.has_verdicts(judged) {
+      (if date_with_gaps(kept_ranges(items, judged), gaps) returns dated {
+        succeeds and result.map(item => item.dated) == dated
+      })
+        and if date_with_gaps(kept_ranges(items, judged), gaps) fails OutOfRange(expected) {
+          fails OutOfRange(report) and report == expected
+        }
+    }
+  }
+
+  // A certain or unknown range is never set aside, and a kept exact date is never altered.
+  claim if succeeds {
+    every i, item in result {
+      if evidence.trusts[i] is :certain or items[i] == Range.unknown() { item.verdict is :kept }
+    }
+  }
+
+  claim if succeeds {
+    every i, item in result {
+      if item.verdict is :kept and items[i].earliest is some(exact) and items[i].latest == exact {
+        item.dated == Dated { earliest: exact, latest: exact, estimate: exact }
+      }
+    }
+  }
+
+  // Nothing is set aside from clues that can all be right.
+  claim every dates: List<Int> {
+    if is_valid(dates, items, gaps) and evidence.makes_sense() {
+      succeeds and every item in result { item.verdict is :kept }
+    }
+  }
+
+  // Each refusal tells the truth, and only certain ranges can make a conflict one.
+  claim (fails BadClue) == not is_well_formed(items, gaps)
+  claim if fails BadClue(problem) { problem.is_first_in(items, gaps) }
+  claim (fails BadTrust)
+    == (is_well_formed(items, gaps) and not are_sensible(items, evidence.trusts))
+  claim if fails BadTrust(problem) { problem.is_first_in(items, evidence.trusts) }
+  claim (fails Conflict) == (evidence.makes_sense() and evidence.has_certain_conflict())
+  claim if fails Conflict(conflict) {
+    conflict.is_true_of(items, gaps)
+      and conflict.is_true_of(certain_ranges(evidence), gaps)
+      and is_first_clash(:conflict, conflict.first, conflict.last, certain_ranges(evidence), gaps)
+  }
+
+  claim never panics
+  claim terminates
+
+  all_trusts = trusts_or_default(items, trusts)
   validate(items, gaps)
   validate_trusts(items, all_trusts)
   all_verdicts = verdicts_of(Evidence { items, gaps, trusts: all_trusts })
+  proof kept_ranges_agree(evidence, all_verdicts)
+  proof each_doubt_has_a_rival(evidence, all_verdicts)
   dated = date_with_gaps(kept_ranges(items, all_verdicts), gaps)
   reasons = blame(items, gaps, all_verdicts)
   List.filled_by(items.size, at => Judged {
