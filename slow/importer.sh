@@ -33,7 +33,17 @@ fn year_between(first: Int, last: Int) -> Int? {
   dated[1].estimate
 }
 
+fn estimates_despite_doubts(items: [Range]) -> List<Int>? {
+  claim if result is some(dates) { dates.size == items.size }
+  claim never panics
+  claim terminates
+
+  judged = undated.judge(items) catch _ { return none }
+  judged.map(item => item.dated.estimate)
+}
+
 fn main() -> u8 {
+  if estimates_despite_doubts([]) is none { return 1 }
   if estimates([]) is not none and year_between(1850, 1860) is not none { 0 } else { 1 }
 }
 STET
