@@ -86,9 +86,7 @@ fn nearest_conflict(
   claim is_nearest_of(others, result, at, items, gaps)
 
   var nearest: Conflict? = none
-  for seen, other in others {
-    invariant is_nearest_of(others[..seen], nearest, at, items, gaps)
-
+  for other in others {
     (first, last) = (min(at, other), max(at, other))
     if nearest is some(found) and found.last - found.first <= last - first { break }
     if conflict_between(first, last, items, gaps, totals) is some(conflict) { nearest = conflict }

@@ -31,15 +31,10 @@ pub fn carry(pieces: [Piece], least: i128, most: i128) -> List<Piece> {
   var carried = List<Piece>()
   carried.reserve(pieces.size)
   for at, piece in pieces {
-    invariant are_in_order(carried)
     invariant if at == 0 {
       carried.is_empty()
     } else {
       rise_from(carried, pieces[at - 1].low + least) and end_by(carried, pieces[at - 1].high + most)
-    }
-
-    invariant every date: i128, cost: i128 {
-      offers(carried, date, cost) == leads_to(pieces[..at], least, most, date, cost)
     }
 
     wider = Piece { low: piece.low + least, high: min(piece.high + most, dusk), cost: piece.cost }
@@ -61,7 +56,7 @@ fn overlay(edit pieces: List<Piece>, piece: Piece) {
   }
 
   while pieces.last() is some(last) and last.low >= piece.low and last.cost >= piece.cost {
-    invariant are_in_order(pieces) and rise_from(pieces, piece.low) and end_by(pieces, piece.high)
+    // The new piece covers all that's removed.
     invariant every date: i128, cost: i128 {
       piece.offers(date, cost) or offers(pieces, date, cost) == offers(old pieces, date, cost)
     }
@@ -97,12 +92,7 @@ pub fn charge(pieces: [Piece], low: i128, high: i128, price: i128, budget: i128)
   var charged = List<Piece>()
   charged.reserve(pieces.size)
   for at, piece in pieces {
-    invariant are_in_order(charged)
     invariant if at == 0 { charged.is_empty() } else { end_by(charged, pieces[at - 1].high) }
-    invariant every date: i128, cost: i128 {
-      paid = if low <= date <= high { cost } else { min(cost, budget) - price }
-      offers(charged, date, cost) == offers(pieces[..at], date, paid)
-    }
 
     cost = piece.cost + price
     if piece.low < low and cost <= budget {
@@ -130,7 +120,6 @@ pub fn can_afford(pieces: [Piece], mirrored: [Piece], low: i128, high: i128, bud
 
   var at = 0, left = mirrored.size
   while at < pieces.size and left > 0 {
-    invariant 0 <= at <= pieces.size and 0 <= left <= mirrored.size
     invariant every i in 0..pieces.size {
       every j in 0..mirrored.size {
         if i < at or j >= left { not pieces[i].meets(mirrored[j], low, high, budget) }

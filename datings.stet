@@ -65,7 +65,6 @@ pub proof fn datings_give_ways_out(evidence: Evidence, at: Int, is_paid: Bool, c
 
   count = evidence.items.size
   empty = range_list(0, count).map(_ => false)
-  empty_set_is_free(evidence, empty, count)
   cost_of_one_more(evidence, empty, at, is_paid, count)
   price = if is_paid { evidence.trusts[at].price() } else { 0 }
   prove every date: i128, before: i128 {
@@ -151,6 +150,8 @@ proof fn finish(
       }
     } by {
       is_missed = not evidence.items[last + 1].allows(date)
+
+      // The set's cost grows by just the toll, as it does above.
       cost_of_one_more(evidence, set, last + 1, is_missed, set.size)
       finish(
         evidence,
@@ -172,8 +173,6 @@ proof fn finish(
     } by {
       gaps_add_up(evidence, dates, a, b)
     }
-
-    prove evidence.is_way_out(set)
   }
 }
 
@@ -252,7 +251,6 @@ proof fn lowest_is_reached(evidence: Evidence, set: [Bool], at: Int) {
   require evidence.makes_sense(), evidence.is_way_out(set), 0 <= at < set.size
   claim can_reach(evidence, at, lowest(evidence, set, at), evidence.cost_before(at, set))
 
-  lowest_is_a_dating(evidence, set, at)
   if at > 0 {
     lowest_is_reached(evidence, set, at - 1)
     lowest_is_a_dating(evidence, set, at - 1)
@@ -278,7 +276,6 @@ proof fn lowest_is_left(evidence: Evidence, set: [Bool], at: Int) {
     evidence.cost(set) - evidence.cost_before(at + 1, set),
   )
 
-  lowest_is_a_dating(evidence, set, at)
   if at + 1 < set.size {
     lowest_is_left(evidence, set, at + 1)
     lowest_is_a_dating(evidence, set, at + 1)

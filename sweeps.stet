@@ -51,7 +51,6 @@ pub fn Sweep.moved_to(take self, end: Size, evidence: Evidence, budget: i128) ->
     }
 
     gap = evidence.gaps[at]
-    prove depart(pieces, least, most, at, evidence, budget)
     proof gap_is_crossed(pieces, least, most, at, evidence, budget)
     least += gap.least
     most = if gap.most is some(size) { min(most + size, eternity) } else { eternity }
@@ -87,6 +86,7 @@ pub fn cheapest_cost(evidence: Evidence) -> i128 {
   // A small budget leaves few pieces, so a long list with few wrong dates is swept quickly.
   var budget: i128 = 1
   loop {
+    // No way out costs more than 1 << 111, so the search ends by then.
     invariant 1 <= budget <= 1 << 115
     decreases (1 << 115) - budget
 

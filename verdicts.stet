@@ -128,7 +128,6 @@ fn rewind(edit saved: List<Sweep>, at: Size, evidence: Evidence, budget: i128) -
   claim result.at == at and result.is_right(evidence, budget)
   claim every sweep in saved { sweep.is_right(evidence, budget) }
 
-  prove Sweep {}.is_right(evidence, budget)
   var sweep = saved.pop() else Sweep {}
   while sweep.at > at {
     invariant sweep.is_right(evidence, budget)
@@ -139,9 +138,6 @@ fn rewind(edit saved: List<Sweep>, at: Size, evidence: Evidence, budget: i128) -
   }
 
   while sweep.at < at {
-    invariant sweep.is_right(evidence, budget)
-      and every other in saved { other.is_right(evidence, budget) }
-    invariant sweep.at <= at
     decreases at - sweep.at
 
     next = sweep.moved_to(at - (at - sweep.at) / 2, evidence, budget)
@@ -166,6 +162,8 @@ fn verdict_at(
   claim result == evidence.verdict(at)
 
   proof pieces_give_datings(before, after, at, evidence, cheapest)
+
+  // The verdict asks whether a cheapest way out has this range in it, and whether one hasn't.
   proof datings_give_cheapest(evidence, at, true, cheapest)
   proof datings_give_cheapest(evidence, at, false, cheapest)
   item = evidence.items[at]
@@ -216,6 +214,8 @@ pub proof fn each_doubt_has_a_rival(evidence: Evidence, verdicts: [Verdict]) {
     }
   } by {
     smaller = set.with_item_at(at, false)
+
+    // Putting the range back in costs its trust, which is at least 1.
     cost_of_one_more(evidence, smaller, at, true, set.size)
     prove smaller.with_item_at(at, true) == set
     prove not evidence.is_way_out(smaller)

@@ -59,17 +59,6 @@ proof fn gap_is_crossed(
   } by {
     previous = min(piece.high + most, date - gap.least)
     prove leads_to(pieces, least, most, previous, cost) and gap.allows(date - previous)
-    prove can_reach(evidence, at, previous, min(cost, budget) - toll(evidence, at, previous))
-  }
-
-  prove every date: i128, cost: i128, previous: i128 {
-    if date <= dusk
-        and gap.allows(date - previous)
-        and can_reach(evidence, at, previous, min(cost, budget) - toll(evidence, at, previous)) {
-      leads_to(pieces, new_least, new_most, date, cost)
-    }
-  } by {
-    prove leads_to(pieces, least, most, previous, cost)
   }
 }
 
@@ -108,9 +97,6 @@ proof fn last_pieces_are_ways_out(pieces: [Piece], evidence: Evidence, budget: I
     (date, cost) = (piece.low, min(piece.cost, budget))
     is_paid = not evidence.items[last].allows(date)
     prove leads_to(pieces, 0, 0, date, piece.cost)
-    prove can_reach(evidence, last, date, cost - toll(evidence, last, date))
-      and can_leave(evidence, last, date, 0)
-    prove has_dating(evidence, last, is_paid, cost)
     datings_give_ways_out(evidence, last, is_paid, cost)
   }
 }

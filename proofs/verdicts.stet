@@ -81,7 +81,6 @@ proof fn leaving_mirrors_reaching(
       can_reach(mirrored, steps - 1, -1 - next, cost - toll(mirrored, steps - 1, -1 - next))
         == can_leave(evidence, at + 1, next, cost - toll(evidence, at + 1, next))
     } by {
-      prove toll(mirrored, steps - 1, -1 - next) == toll(evidence, at + 1, next)
       leaving_mirrors_reaching(
         evidence,
         mirrored,
@@ -95,7 +94,6 @@ proof fn leaving_mirrors_reaching(
       can_reach(mirrored, steps - 1, previous, cost - toll(mirrored, steps - 1, previous))
         == can_leave(evidence, at + 1, -1 - previous, cost - toll(evidence, at + 1, -1 - previous))
     } by {
-      prove toll(mirrored, steps - 1, previous) == toll(evidence, at + 1, -1 - previous)
       leaving_mirrors_reaching(
         evidence,
         mirrored,
@@ -126,15 +124,6 @@ proof fn pieces_give_datings(
   claim is_affordable(before, after, dawn, dusk, rest) == has_dating(evidence, at, true, budget)
   claim is_affordable(before, after, low_of(item), high_of(item), budget)
     == has_dating(evidence, at, false, budget)
-
-  prove every date: i128, cost: i128, total: i128 {
-    if -priceless <= total <= budget {
-      (offers(before, date, cost) and offers(after, -1 - date, total - cost))
-        == (can_reach(evidence, at, date, cost) and can_leave(evidence, at, date, total - cost))
-    }
-  } by {
-    cases 0 <= cost <= total
-  }
 }
 
 proof fn datings_give_cheapest(evidence: Evidence, at: Int, is_in: Bool, cheapest: Int) {
@@ -150,7 +139,6 @@ proof fn datings_give_cheapest(evidence: Evidence, at: Int, is_in: Bool, cheapes
   prove every set: List<Bool> {
     if evidence.is_cheapest(set) and set[at] == is_in { has_dating(evidence, at, is_in, cheapest) }
   } by {
-    prove evidence.cost(set) == cheapest
     ways_out_give_datings(evidence, set, at)
   }
 }

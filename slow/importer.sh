@@ -1,6 +1,7 @@
 #!/bin/sh
 # Adds the package to a new program, and proves that program's claims. An importer proves the
 # package's claims again under stricter rules, so passing `stet prove` here doesn't show that it can.
+# Run it from the package's folder. With an empty cache it takes over a minute.
 set -eu
 
 package=$PWD
