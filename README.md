@@ -1,7 +1,8 @@
 # undated
 Gives every item in an ordered list its earliest and latest possible date, from a few dated
 neighbors, spacing limits and partial clues, and then estimates a date within those bounds. It suits
-a box of letters, a roll of photographs or the layers of a dig.
+a box of letters, a roll of photographs or the layers of a dig. If some dates are wrong, it can say
+which to doubt, and date the items from the rest.
 
 Add it to a Stet project with `stet add PATH/TO/THIS/FOLDER local/undated`.
 
@@ -27,9 +28,24 @@ test "a conflict says which clues can't all be right" {
   expect undated.date(items, Gap { least: 2 })
     fails undated.Conflict { reason: :too_close, first: 0, last: 2, gap_total: 4, .. }
 }
+
+test "a misread year is set aside" {
+  letters = [1850, 1891, 1853, 1854].map(year => Range.exactly(year))
+  judged = undated.judge(letters)
+  expect judged[1].verdict is :rejected
+  expect judged[1].conflict is some(conflict) and conflict.last == 2
+  expect judged[1].dated == Dated { earliest: 1850, latest: 1853, estimate: 1851 }
+}
+
+test "a postmark outweighs a penciled guess" {
+  letters = [Range.exactly(1856), Range.exactly(1853)]
+  expect undated.judge(letters)[0].verdict is :disputed
+  expect undated.judge(letters, trusts: [:level(5), :level(1)])[0].verdict is :kept
+}
 ```
 
-demo/main.stet is a whole program, which works with calendar dates and explains a conflict.
+demo/main.stet is a whole program, which works with calendar dates, explains a conflict, and dates a
+box with a wrong year in it.
 
 ## The calls
 A date is an Int in any unit, such as years, days or seconds. Items are counted from 0, gap `i` lies
@@ -39,19 +55,58 @@ between items `i` and `i + 1`, and every limit includes its ends.
 |-|-|
 | `date(items, gap)` | Dates a list whose gaps all have the same limits. Leave out `gap` if only the order is known. |
 | `date_with_gaps(items, gaps)` | The same, with one gap for each pair of neighbors. |
+| `judge(items, gap, trusts)` | Sets aside the ranges that are in doubt, and dates the list from the rest. `gap` and `trusts` can be left out. |
+| `judge_with_gaps(items, gaps, trusts)` | The same, with one gap for each pair of neighbors. |
 | `Range` | An item's own clue: `unknown()`, `exactly(d)`, `between(a, b)`, `not_before(d)` or `not_after(d)`. |
 | `Gap { least, most, weight }` | By default a gap is at least 0, has no most, and has a weight of 1. A weight has to be positive, which is checked at run time. |
 | `Dated { earliest, latest, estimate }` | The answer for one item. A bound is `none` if the item is unbounded on that side. |
+| `Trust` | How far one item's range is trusted: `:level(n)`, for any Int from 1 up, or `:certain`. The default is `:level(1)`. It means nothing for an unknown range. |
+| `Judged { verdict, conflict, dated }` | The answer for one item from `judge`. Its `Verdict` is `:kept`, `:rejected` or `:disputed`, and `conflict` is `none` if it's kept. |
 
-Both calls can fail in three ways, each of which prints as a sentence.
+Each failure prints as a sentence. `date` and `date_with_gaps` never set anything aside, so any
+conflict makes them fail. The other two only fail with a conflict between certain ranges.
 
 | Failure | What it means |
 |-|-|
 | `Conflict` | The ranges of items `first` and `last`, and `gaps[first..last]`, can't all be right. `reason` is `:too_close` or `:too_far`, and `first_date`, `last_date` and `gap_total` are the numbers that clash. |
 | `BadClue` | A range or a gap is backward, a gap's least is negative, or there's a wrong number of gaps. |
-| `OutOfRange` | No clues conflict, but the gaps would push some date beyond what an Int can hold. |
+| `BadTrust` | Only when judging: there isn't one trust for each item, or a known range's trust is below 1. |
+| `OutOfRange` | No clues conflict, or none that are kept, but the gaps would push some date beyond what an Int can hold. |
 
-A call takes O(n log n) time. A million items took 1 to 7 seconds and 200 to 500 MB.
+`date` takes O(n log n) time. A million items took 1 to 7 seconds and 200 to 500 MB.
+
+## Which dates are doubted
+A *way out* is a set of ranges, none of them certain, without which no conflict is left. It costs the
+sum of their trusts. A range goes whole or not at all, and gaps never go.
+
+| Verdict | The item's range is |
+|-|-|
+| `:kept` | in no cheapest way out, or unknown |
+| `:rejected` | in every cheapest way out |
+| `:disputed` | in some, but not all, so the clues can't say which date is wrong |
+
+Rejected and disputed ranges are both set aside. Every item is then dated as if they were unknown, so
+they have no part in bounds, margins or pace. Each comes with a conflict between it and the nearest
+kept range that it conflicts with, or else the nearest disputed one. A tie goes to the earlier item.
+
+The order and the gaps are never doubted, which sets two limits:
+- **A misfiled letter looks like a misdated one.** In 1850, 1859, 1851, 1852, the 1859 is rejected and
+  that letter is put in 1850, even if its date is right and it's only in the wrong place.
+- **A gap limit that's wrong gets good dates blamed.** If 1850, 1851, 1852, 1860, 1861 are said to be
+  at most 2 years apart, the last two are rejected.
+
+With no conflict, `judge` takes about as long as `date`. Otherwise, for n items of which m have
+ranges, it takes O((n + m²) log n) time at worst, and O(n + m log n) memory. So ten times the ranges
+can take a hundred times as long. It's much quicker if few dates are wrong and the trusts are alike,
+since m² is then nearer to m times the number that are wrong. None of these took over 600 MB:
+
+| Items | With ranges | Set aside | Time |
+|-:|-:|-:|-:|
+| 10,000 | 2,000 | up to all | up to 0.5 s |
+| 100,000 | 20,000 | up to all | up to 50 s |
+| 1,000,000 | all | none | 1 s |
+| 1,000,000 | all | 10 | 3 s |
+| 1,000,000 | all | 100 | 13 s |
 
 ## How estimates are placed
 - Gaps are in proportion to their weights, as nearly as the clues allow. If a range or a gap's limit
@@ -103,15 +158,29 @@ A *valid dating* gives each item an Int that satisfies every range and gap. For 
 `date` answers and refuses exactly as `date_with_gaps` does with that gap between each pair, and
 each way to write a `Range` allows the dates that its name says.
 
+For every call of `judge_with_gaps`:
+- The verdicts are exactly as defined above. A certain or unknown range is never set aside, and nothing
+  is set aside from clues that have a valid dating.
+- The bounds and estimates, or the `OutOfRange`, are those that `date_with_gaps` gives for the kept
+  ranges. A kept exact date is never altered.
+- Each range that's set aside has a conflict that's true of the caller's own clues, and its other item
+  is chosen as above. A kept range has none.
+- A `BadClue` comes first, as in `date_with_gaps`, and then a `BadTrust`, which names the first fault.
+  Otherwise the call fails with a `Conflict` exactly when two certain ranges conflict, and names the
+  first among the certain ranges alone, by the same rule as `date_with_gaps`.
+
+`judge` answers and refuses exactly as `judge_with_gaps` does with that gap between each pair.
+
 Spacing is proved one stretch at a time. Given two fixed dates and the items between them, the
 spacing step finds exact dates at which every gap is one shared pace times its weight, or the nearest
 size that it allows. The pace only changes at an item that's held back by a bound, and only in the
 direction that the bound forces. Each date is then rounded to the nearest, and on a tie the earlier.
 The proof stops there, and doesn't say that the step is given the right stretches.
 
-Your own claims can rely on the two calls' claims, including that they never panic and always end.
+Your own claims can rely on the calls' claims, including that they never panic and always end.
 But Stet refuses a call from a file that says `must not panic`, so write `claim never panics` on your
-function instead. `stet add` mentions two loops that may not terminate, which are proved to end.
+function instead. `stet add` mentions four loops that may not terminate, which are proved to end.
+slow/importer.sh tries such a program, and has to be run by hand.
 
 ## What's only tested
 - Which stretches are spaced, and between what dates: the margins, the items that count as enclosed,
@@ -121,7 +190,8 @@ function instead. `stet add` mentions two loops that may not terminate, which ar
   either. Drawn lists of 7 items are dated with and without one.
 - That spacing at a shared pace gives the least sum of size² / weight.
 - The defaults of a `Gap`, and the wording of failures.
-- That a long list is dated in good time. A script dates a million items. Memory was measured by hand.
+- That a long list is dated or judged in good time. Scripts date and judge a million items, and judge
+  2,000 ranges that conflict. The times above and memory were measured by hand.
 
 ## What's checked at run time
 A weight below 1 panics in the caller's own code, where the `Gap` is built. Test a weight that comes

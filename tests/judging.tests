@@ -157,3 +157,14 @@ test "a list of one item or none has nothing to doubt" {
   expect undated.judge([]).is_empty()
   expect estimates(undated.judge(exact([7]))) == [7]
 }
+
+test "a misfiled letter looks like a misdated one" {
+  judged = undated.judge(exact([1850, 1859, 1851, 1852]))
+  expect doubts(judged) == "1 rejected by 2"
+  expect judged[1].dated.estimate == 1850
+}
+
+test "a gap limit that's wrong gets good dates blamed" {
+  expect doubts(undated.judge(exact([1850, 1851, 1852, 1860, 1861]), Gap { most: 2 }))
+    == "3 rejected by 2, 4 rejected by 2"
+}
