@@ -159,8 +159,8 @@ A *valid dating* gives each item an Int that satisfies every range and gap. For 
 each way to write a `Range` allows the dates that its name says.
 
 For every call of `judge_with_gaps`:
-- The verdicts are exactly as defined above. A certain or unknown range is never set aside, and nothing
-  is set aside from clues that have a valid dating.
+- The verdicts are exactly as defined above. A certain or unknown range is never set aside, and
+  nothing is set aside from clues that have a valid dating.
 - The bounds and estimates, or the `OutOfRange`, are those that `date_with_gaps` gives for the kept
   ranges. A kept exact date is never altered.
 - Each range that's set aside has a conflict that's true of the caller's own clues, and its other item
