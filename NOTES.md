@@ -1,7 +1,13 @@
 # Notes
 
 ## Open questions
-None.
+- **What should a step do where the nearest multiple would break a clue?** The ticket on steps rounds
+  every estimate, which would turn an exact 1853 into 1850, or put two items that are at least 2 apart
+  on one date. It doesn't mention rules 1 and 2, so they win, and such an estimate isn't rounded. It
+  could go to a further multiple where there is one, as from 1854 to 1860, but that's a worse estimate.
+- **Does rule 9 go by the estimates before they're rounded?** It's taken to, since a step only rounds
+  what was placed without it. With a step of 10, three unknowns, 1870 and 1878 start 1850, 1850, 1860,
+  from 1846, 1854, 1862. "Not before 1850" holds back that 1846, so they then start 1850, 1860, 1860.
 
 ## Rules that must always hold
 A *valid dating* gives each item an Int that satisfies every range and gap. A range is *closed* if
@@ -9,7 +15,8 @@ it has both an earliest and a latest date, as an exact date does. That goes by t
 and not by its bounds.
 
 Rules 1 to 9 are about `date` and `date_with_gaps`, which never set anything aside. Rules 10 to 12
-are about `judge` and `judge_with_gaps`.
+are about `judge` and `judge_with_gaps`, and rules 13 and 14 are about all four. They hold with any
+step.
 
 1. An exact date is never altered.
 2. The estimates, taken together, are a valid dating.
@@ -18,12 +25,13 @@ are about `judge` and `judge_with_gaps`.
 5. An item is reported as unbounded on a side exactly when no clue limits it there.
 6. Clues that conflict are reported as a conflict, which names two items and the gaps between them
    that really can't all be right. Clues that can all be right are never refused.
-7. Estimates are spaced in proportion to the weights, as nearly as the clues allow. Where the
-   outermost items go is decided by the margins and the pace, and not by this rule.
+7. Before a step rounds them, estimates are spaced in proportion to the weights, as nearly as the
+   clues allow. Where the outermost items go is decided by the margins and the pace, and not by this
+   rule.
 8. No clues stop the caller's program. A call returns, or fails with something that's true of them.
 9. Where two items have closed ranges, giving an undated first item a "not before", or an undated
-   last item a "not after", changes no estimate, so long as the estimates already keep to it and it
-   moves no enclosed item's bound.
+   last item a "not after", changes no estimate, so long as the estimates already keep to it, both
+   before and after a step rounds them, and it moves no enclosed item's bound.
 10. A *way out* is a set of ranges, none of them certain, without which no conflict is left, and it
     costs the sum of their trusts. A range is kept if it's in no cheapest way out, rejected if it's
     in every one, and otherwise disputed. So a certain range is never set aside, and nothing is set
@@ -32,6 +40,10 @@ are about `judge` and `judge_with_gaps`.
     ranges are made unknown. So rules 1 to 9 hold for the kept ranges.
 12. Every conflict that's reported is true of the caller's own clues, and no clues or trusts stop the
     caller's program.
+13. Each estimate is the one that's given without a step, rounded to the nearest multiple of the step,
+    whenever those multiples are a valid dating. Otherwise rules 1 and 2 come first, and still no
+    estimate moves by more than half a step. So a step of 1, which is the default, changes nothing.
+14. A step changes no bound, verdict, conflict or failure.
 
 ## Other rules
 - A date is a whole number in the caller's unit. Fractions need a finer unit.
@@ -72,3 +84,6 @@ are about `judge` and `judge_with_gaps`.
   then a conflict between certain ranges. An empty list of trusts is a wrong number, unless there are
   no items.
 - A range that's set aside is never blamed on a rejected one, however near that is.
+- Where two estimates can't both be rounded, the one that's rounded first gets its multiple. Rounding
+  starts at the first enclosed item, or the one that the rest are counted from, and works outward.
+- A multiple that doesn't fit in an Int is ruled out like one that breaks a clue. It isn't a failure.
