@@ -62,7 +62,7 @@ fn propose(items: [Range], gaps: [Gap], windows: [Window], bounds: [Range]) -> L
 }
 
 // Returns the core's first and last items. If clues enclose nothing, one item stands in for it.
-fn core_of(items: [Range]) -> (Size, Size) {
+pub fn core_of(items: [Range]) -> (Size, Size) {
   claim if items.size > 0 { result.0 <= result.1 < items.size }
 
   if items.find_where(is_closed) is some(first_closed)

@@ -12,7 +12,8 @@ import ./blame { blame, is_reason }
 import ./bounds { bounds_of, is_limited_above, is_limited_below }
 import ./clues { is_possible, is_valid, is_well_formed, validate }
 import ./conflicts { check_for_conflicts, is_first_clash }
-import ./estimates { estimate }
+import ./estimates { core_of, estimate }
+import ./rounding { round_dating }
 import ./trust { are_sensible, trusts_or_default, validate_trusts }
 import ./verdicts {
   certain_ranges, each_doubt_has_a_rival, kept_ranges, kept_ranges_agree, verdicts_of,
@@ -23,6 +24,7 @@ import ./windows { sides_are_possible, tighten }
 pub type Range = clues.Range
 pub type Gap = clues.Gap
 pub type Weight = clues.Weight
+pub type Step = rounding.Step
 pub type BadClue = clues.BadClue
 pub type Conflict = conflicts.Conflict
 pub type Reason = conflicts.Reason
@@ -42,13 +44,16 @@ pub data Judged {
 }
 
 // Dates items whose gaps all have the same limits. By default they're only known to be in order.
-pub fn date(items: [Range], gap: Gap = Gap {}) -> List<Dated>
+// Each estimate is rounded to the nearest multiple of the step, unless that would break a clue.
+pub fn date(items: [Range], gap: Gap = Gap {}, step: Step = 1) -> List<Dated>
     fails BadClue | Conflict | OutOfRange {
   spec gaps = range_list(1, items.size).map(_ => gap)
 
   // It answers and refuses just as date_with_gaps does, so all that's claimed there holds here.
-  claim if date_with_gaps(items, gaps) returns dated { succeeds and result == dated }
-  claim if date_with_gaps(items, gaps) fails expected { fails problem and problem == expected }
+  claim if date_with_gaps(items, gaps, step) returns dated { succeeds and result == dated }
+  claim if date_with_gaps(items, gaps, step) fails expected {
+    fails problem and problem == expected
+  }
 
   // Every pair of neighbors keeps to the gap, and the caller is never blamed for the number of
   // gaps.
@@ -58,11 +63,11 @@ pub fn date(items: [Range], gap: Gap = Gap {}) -> List<Dated>
   claim never panics
   claim terminates
 
-  date_with_gaps(items, List.filled(max(items.size - 1, 0), gap))
+  date_with_gaps(items, List.filled(max(items.size - 1, 0), gap), step)
 }
 
 // Dates items, given one gap for each pair of neighbors.
-pub fn date_with_gaps(items: [Range], gaps: [Gap]) -> List<Dated>
+pub fn date_with_gaps(items: [Range], gaps: [Gap], step: Step = 1) -> List<Dated>
     fails BadClue | Conflict | OutOfRange {
   // The estimates are a valid dating, and an exact date is never altered.
   claim if succeeds { is_valid(result.map(item => item.estimate), items, gaps) }
@@ -128,7 +133,8 @@ pub fn date_with_gaps(items: [Range], gaps: [Gap]) -> List<Dated>
   windows = tighten(items, gaps)
   proof sides_are_possible(windows, items, gaps)
   bounds = bounds_of(windows, items, gaps)
-  estimates = estimate(items, gaps, windows, bounds)
+  unrounded = estimate(items, gaps, windows, bounds)
+  estimates = round_dating(unrounded, step, core_of(items).0, windows, gaps)
   List.filled_by(items.size, at => Dated {
     earliest: bounds[at].earliest,
     latest: bounds[at].latest,

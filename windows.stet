@@ -59,7 +59,7 @@ pub fn tighten(items: [Range], gaps: [Gap]) -> List<Window> fails OutOfRange {
 }
 
 // The part of this window from which the gap can reach the next one.
-fn Window.before(self, gap: Gap, next: Window) -> Window {
+pub fn Window.before(self, gap: Gap, next: Window) -> Window {
   proved require gap.least >= 0 and gap.allows(gap.least)
   proved require next.low <= next.high and follows_from(self, gap, next)
 

@@ -1,0 +1,109 @@
+// Estimates in round numbers.
+
+import undated { Conflict, Dated, Gap, Range, Step }
+
+const unknown = Range.unknown()
+
+fn on(date: Int) -> Range { Range.exactly(date) }
+
+fn estimates(items: [Range], step: Step, gap: Gap = Gap {}) -> List<Int> {
+  undated.date(items, gap, step).map(item => item.estimate)
+}
+
+test "estimates are rounded to the nearest multiple of the step" {
+  items = [on(1800), unknown, unknown, on(1900)]
+  expect estimates(items, 10) == [1800, 1830, 1870, 1900]
+  expect estimates(items, 25) == [1800, 1825, 1875, 1900]
+  expect estimates(items, 1) == [1800, 1833, 1867, 1900]
+  expect undated.date(items) == undated.date(items, step: 1)
+}
+
+test "a tie goes to the earlier multiple, below 0 too" {
+  expect estimates([on(1850), unknown, on(1860)], 10) == [1850, 1850, 1860]
+  expect estimates([on(-500), unknown, unknown, unknown, on(-400)], 50)
+    == [-500, -500, -450, -450, -400]
+}
+
+test "bounds aren't rounded" {
+  expect undated.date([Range.between(1803, 1897); 3], step: 10)
+    == [1830, 1850, 1870].map(estimate => Dated { earliest: 1803, latest: 1897, estimate })
+}
+
+test "the whole-number estimate is rounded, and not the fraction behind it" {
+  items = [on(0), unknown, unknown, on(16)]
+  expect estimates(items, 1) == [0, 5, 11, 16]
+  expect estimates(items, 2) == [0, 4, 10, 16]
+}
+
+test "a step can be given with one gap for each pair" {
+  items = [on(0), unknown, on(40), unknown]
+  dated = undated.date_with_gaps(items, [Gap {}, Gap { weight: 3 }, Gap { least: 2 }], step: 8)
+  expect dated.map(item => item.estimate) == [0, 8, 40, 48]
+  expect dated[3] == Dated { earliest: 42, latest: none, estimate: 48 }
+}
+
+test "a step doesn't change a conflict" {
+  items = [on(1850), unknown, Range.not_after(1853)]
+  expect undated.date(items, Gap { least: 2 }, step: 10) fails Conflict(named)
+    and named == Conflict {
+      reason: :too_close,
+      first: 0,
+      last: 2,
+      first_date: 1850,
+      last_date: 1853,
+      gap_total: 4,
+    }
+}
+
+test "a step is a whole number from 1 up" {
+  expect Step.of(each(0, -10, Int.min_value())) is none
+  expect Step.of(each(1, Int.max_value())) is not none
+}
+
+test "an empty list needs no rounding" { expect estimates([], 10).is_empty() }
+
+test "an exact date isn't rounded, and the items around it still are" {
+  expect estimates([unknown, on(1803), unknown, unknown, on(1897), unknown], 10)
+    == [1770, 1803, 1830, 1870, 1897, 1930]
+}
+
+test "an estimate stays as it is if its multiple is outside its bounds" {
+  expect estimates([Range.between(1851, 1857)], 10) == [1854]
+  expect estimates([on(1851), unknown, unknown, on(1860)], 10) == [1851, 1854, 1860, 1860]
+  expect estimates([Range.not_before(1842), on(1850), on(1857)], 10) == [1843, 1850, 1857]
+}
+
+test "two estimates aren't both rounded if that would break the gap between them" {
+  items = [Range.between(1840, 1858); 2]
+  expect estimates(items, 1) == [1846, 1852]
+  expect estimates(items, 10) == [1850, 1850]
+  expect estimates(items, 10, Gap { least: 1 }) == [1850, 1852]
+}
+
+test "an estimate that can't be rounded moves only as far as a rounded neighbor makes it" {
+  expect estimates([Range.between(1840, 1858); 2], 10, Gap { least: 4 }) == [1850, 1854]
+
+  items = [unknown, Range.between(1800, 1868), unknown]
+  expect estimates(items, 1, Gap { least: 3, most: 3 }) == [1831, 1834, 1837]
+  expect estimates(items, 10, Gap { least: 3, most: 3 }) == [1827, 1830, 1833]
+}
+
+test "neighbors are rounded together if the gap between them only allows that" {
+  expect estimates([unknown, Range.between(1800, 1868), unknown], 10, Gap { least: 20, most: 20 })
+    == [1810, 1830, 1850]
+}
+
+test "a limit that holds back an estimate counts, even if its multiple would have kept to it" {
+  rest = [unknown, unknown, on(1870), on(1878)]
+  expect estimates([unknown] + rest, 1) == [1846, 1854, 1862, 1870, 1878]
+  expect estimates([unknown] + rest, 10) == [1850, 1850, 1860, 1870, 1878]
+  expect estimates([Range.not_before(1850)] + rest, 10) == [1850, 1860, 1860, 1870, 1878]
+}
+
+test "an estimate stays as it is if its multiple doesn't fit in an Int" {
+  (bottom, top) = (Int.min_value(), Int.max_value())
+  expect estimates([Range.not_before(top - 1)], 10) == [top - 1]
+  expect estimates([Range.not_after(bottom + 1)], 10) == [bottom + 1]
+  expect estimates([on(bottom), unknown, unknown, unknown, on(top)], top)
+    == [bottom, -top, 0, 0, top]
+}
