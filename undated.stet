@@ -143,13 +143,20 @@ pub fn date_with_gaps(items: [Range], gaps: [Gap], step: Step = 1) -> List<Dated
 }
 
 // Sets aside the ranges that are in doubt, and dates the items from the rest, as date does.
-pub fn judge(items: [Range], gap: Gap = Gap {}, trusts: [Trust]? = none) -> List<Judged>
-    fails BadClue | BadTrust | Conflict | OutOfRange {
+pub fn judge(
+  items: [Range],
+  gap: Gap = Gap {},
+  trusts: [Trust]? = none,
+  step: Step = 1,
+) -> List<Judged> fails BadClue | BadTrust | Conflict | OutOfRange {
   spec gaps = range_list(1, items.size).map(_ => gap)
 
   // It answers and refuses just as judge_with_gaps does, so all that's claimed there holds here.
-  claim if judge_with_gaps(items, gaps, trusts) returns judged { succeeds and result == judged }
-  claim if judge_with_gaps(items, gaps, trusts) fails expected {
+  claim if judge_with_gaps(items, gaps, trusts, step) returns judged {
+    succeeds and result == judged
+  }
+
+  claim if judge_with_gaps(items, gaps, trusts, step) fails expected {
     fails problem and problem == expected
   }
 
@@ -158,12 +165,16 @@ pub fn judge(items: [Range], gap: Gap = Gap {}, trusts: [Trust]? = none) -> List
   claim never panics
   claim terminates
 
-  judge_with_gaps(items, List.filled(max(items.size - 1, 0), gap), trusts)
+  judge_with_gaps(items, List.filled(max(items.size - 1, 0), gap), trusts, step)
 }
 
 // The same, given one gap for each pair of neighbors. Without trusts, each range has a level of 1.
-pub fn judge_with_gaps(items: [Range], gaps: [Gap], trusts: [Trust]? = none) -> List<Judged>
-    fails BadClue | BadTrust | Conflict | OutOfRange {
+pub fn judge_with_gaps(
+  items: [Range],
+  gaps: [Gap],
+  trusts: [Trust]? = none,
+  step: Step = 1,
+) -> List<Judged> fails BadClue | BadTrust | Conflict | OutOfRange {
   spec evidence = Evidence { items, gaps, trusts: trusts_or_default(items, trusts) }
 
   // The verdicts are as defined, and each range that's set aside has its nearest conflict.
@@ -177,10 +188,10 @@ pub fn judge_with_gaps(items: [Range], gaps: [Gap], trusts: [Trust]? = none) -> 
   // Given those verdicts, it answers and refuses just as date_with_gaps does for the kept ranges.
   claim every judged: List<Verdict> {
     if evidence.makes_sense() and evidence.has_verdicts(judged) {
-      (if date_with_gaps(kept_ranges(items, judged), gaps) returns dated {
+      (if date_with_gaps(kept_ranges(items, judged), gaps, step) returns dated {
         succeeds and result.map(item => item.dated) == dated
       })
-        and if date_with_gaps(kept_ranges(items, judged), gaps) fails OutOfRange(expected) {
+        and if date_with_gaps(kept_ranges(items, judged), gaps, step) fails OutOfRange(expected) {
           fails OutOfRange(report) and report == expected
         }
     }
@@ -230,7 +241,7 @@ pub fn judge_with_gaps(items: [Range], gaps: [Gap], trusts: [Trust]? = none) -> 
   all_verdicts = verdicts_of(Evidence { items, gaps, trusts: all_trusts })
   proof kept_ranges_agree(evidence, all_verdicts)
   proof each_doubt_has_a_rival(evidence, all_verdicts)
-  dated = date_with_gaps(kept_ranges(items, all_verdicts), gaps)
+  dated = date_with_gaps(kept_ranges(items, all_verdicts), gaps, step)
   reasons = blame(items, gaps, all_verdicts)
   List.filled_by(items.size, at => Judged {
     verdict: all_verdicts[at],

@@ -168,3 +168,18 @@ test "a gap limit that's wrong gets good dates blamed" {
   expect doubts(undated.judge(exact([1850, 1851, 1852, 1860, 1861]), Gap { most: 2 }))
     == "3 rejected by 2, 4 rejected by 2"
 }
+
+test "a step rounds the estimates, and changes no verdict or conflict" {
+  items = exact([1800, 1990]) + [unknown] + exact([1900, 1910])
+  judged = undated.judge(items, step: 10)
+  expect doubts(judged) == "1 rejected by 3"
+  expect judged[1].conflict == too_close(1, 3, 1990, 1900, 0)
+  expect estimates(judged) == [1800, 1830, 1870, 1900, 1910]
+  expect undated.judge_with_gaps(items, [Gap {}; 4], step: 10) == judged
+}
+
+test "a kept exact date isn't rounded, but one that's set aside has no such hold" {
+  judged = undated.judge(exact([1803, 1994, 1865, 1897]), step: 10)
+  expect doubts(judged) == "1 rejected by 2"
+  expect estimates(judged) == [1803, 1830, 1865, 1897]
+}

@@ -1,6 +1,6 @@
 // Compares judge_with_gaps with a model that tries every set of ranges as a way out.
 
-import undated { Conflict, Gap, OutOfRange, Range, Trust, Verdict }
+import undated { Conflict, Gap, OutOfRange, Range, Step, Trust, Verdict }
 import ./pairs { all_conflicts }
 
 type Few = Int where 0 <= it <= 2
@@ -74,14 +74,14 @@ fn only(items: [Range], is_wanted: fn(Int) -> Bool) -> List<Range> {
   List.filled_by(items.size, at => if is_wanted(at) { items[at] } else { Range.unknown() })
 }
 
-fn expect_as_modeled(items: [Range], gaps: [Gap], trusts: [Trust]) {
+fn expect_as_modeled(items: [Range], gaps: [Gap], trusts: [Trust], step: Step = 1) {
   conflicts = all_conflicts(items, gaps)
   verdicts = model_verdicts(items, trusts, conflicts) else {
     _ = undated.date_with_gaps(
       only(items, at => trusts[at] is :certain),
       gaps,
     ) catch Conflict(expected) {
-      expect undated.judge_with_gaps(items, gaps, trusts) fails Conflict(named)
+      expect undated.judge_with_gaps(items, gaps, trusts, step) fails Conflict(named)
         and named == expected
       return
     }
@@ -92,13 +92,14 @@ fn expect_as_modeled(items: [Range], gaps: [Gap], trusts: [Trust]) {
   dated = undated.date_with_gaps(
     only(items, at => verdicts[at] is :kept),
     gaps,
+    step,
   ) catch OutOfRange(expected) {
-    expect undated.judge_with_gaps(items, gaps, trusts) fails OutOfRange(named)
+    expect undated.judge_with_gaps(items, gaps, trusts, step) fails OutOfRange(named)
       and named == expected
     return
   }
 
-  judged = undated.judge_with_gaps(items, gaps, trusts)
+  judged = undated.judge_with_gaps(items, gaps, trusts, step)
   expect judged.map(item => item.verdict) == verdicts
   expect judged.map(item => item.dated) == dated
   for at, item in judged {
@@ -122,6 +123,7 @@ test "the answer agrees with a list of every way out" (samples: [Sample; 8], dro
 
   expect_as_modeled(items, gaps, used.map(sample => trust_of(sample.trust)))
   expect_as_modeled(items, gaps, List.filled(items.size, Trust.level(1)))
+  expect_as_modeled(items, gaps, used.map(sample => trust_of(sample.trust)), step: 4)
 }
 
 table End | date: Int {
