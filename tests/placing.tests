@@ -1,7 +1,8 @@
-// Compares the estimates with a slow model of README.md's "How estimates are placed". The model
-// takes each item's bounds from the package, since those are proved, and shares no code with it.
+// Compares the estimates with a slow model of README.md's "How estimates are placed" and "Round
+// numbers". The model takes each item's bounds from the package, since those are proved, and shares
+// no code with it.
 
-import undated { Dated, Gap, Range }
+import undated { Dated, Gap, Range, Step }
 
 const most_items = 7
 
@@ -71,21 +72,25 @@ test "an outermost limit that the estimates keep to changes none of them" (
   samples: [Sample; most_items],
   start: i8,
   room: u32,
+  extra_step: Few,
 ) {
   (drawn, gaps) = clues_of(samples, start)
   items = [Range.unknown()] + drawn[1..most_items - 1] + [Range.unknown()]
   [first, .., last] = closed_positions(items) else return
-  before = undated.date_with_gaps(items, gaps)
+  step = each(1, 2 + extra_step)
+  before = undated.date_with_gaps(items, gaps, step)
+  both = [before, undated.date_with_gaps(items, gaps)]
 
   distance = each(0, 1, Int(room), 1 << 62)
   var limited = copy items
   if each(true, false) {
-    limited[0] = Range.not_before(before[0].estimate - distance)
+    limited[0] = Range.not_before(min(both[0][0].estimate, both[1][0].estimate) - distance)
   } else {
-    limited[most_items - 1] = Range.not_after(before[most_items - 1].estimate + distance)
+    end = most_items - 1
+    limited[end] = Range.not_after(max(both[0][end].estimate, both[1][end].estimate) + distance)
   }
 
-  after = undated.date_with_gaps(limited, gaps)
+  after = undated.date_with_gaps(limited, gaps, step)
   if bounds_in(after[first..=last]) == bounds_in(before[first..=last]) {
     expect after.map(item => item.estimate) == before.map(item => item.estimate)
   }
@@ -97,7 +102,44 @@ fn bounds_in(dated: [Dated]) -> List<Range> {
 
 fn expect_as_modeled(items: [Range], gaps: [Gap]) {
   dated = undated.date_with_gaps(items, gaps)
-  expect dated.map(item => item.estimate) == model(items, gaps, bounds_in(dated))
+  placed = model(items, gaps, bounds_in(dated))
+  expect dated.map(item => item.estimate) == placed
+  for step in [2, 3, 10, 25] {
+    stepped = undated.date_with_gaps(items, gaps, step)
+    expect bounds_in(stepped) == bounds_in(dated)
+    expect stepped.map(item => item.estimate)
+      == rounded(placed, step, items, gaps, bounds_in(dated))
+  }
+}
+
+// Each item tries its nearest multiple, and then every date by its distance from where it was.
+fn rounded(placed: [Int], step: Step, items: [Range], gaps: [Gap], bounds: [Range]) -> List<Int> {
+  start = if closed_positions(items) is [first, .., _] {
+    first
+  } else {
+    items.find_where(item => item.earliest is not none)
+      else items.find_last_where(item => item.latest is not none)
+      else 0
+  }
+
+  var dates = copy placed
+  for at in List.filled_by(items.size, at => at).sorted_by(at => (at - start).abs()) {
+    nearby = List.filled_by(step / 2 * 2 + 1, i => placed[at] - step / 2 + i)
+    choices = [round(placed[at], step) * step] + nearby.sorted_by(date => (date - placed[at]).abs())
+    choice = choices.find_where(date => {
+      is_within(date, bounds[at].earliest, bounds[at].latest)
+        and (at <= start or is_within(date - dates[at - 1], gaps[at - 1].least, gaps[at - 1].most))
+        and (at >= start or is_within(dates[at + 1] - date, gaps[at].least, gaps[at].most))
+    })
+
+    dates[at] = choices[choice else panic("some date within half a step is allowed")]
+  }
+
+  dates
+}
+
+fn is_within(number: Int, low: Int?, high: Int?) -> Bool {
+  (low else number) <= number <= (high else number)
 }
 
 fn model(items: [Range], gaps: [Gap], bounds: [Range]) -> List<Int> {
