@@ -1,12 +1,13 @@
 // Dates a million items, the size that README.md gives. A step that took quadratic time wouldn't
-// finish. Every item is held back by its range, which gives the spacing the most to do.
+// finish. In the first two lists, every item is held back by its range, which gives the spacing the
+// most to do.
 
-import undated { Range }
+import undated { Range, Step }
 
 const count = 1_000_000
 
 fn main() -> u8 {
-  if spaces_enclosed_items() and spaces_long_tails() { 0 } else { 1 }
+  if spaces_enclosed_items() and spaces_long_tails() and rounds_both_ways() { 0 } else { 1 }
 }
 
 fn spaces_enclosed_items() -> Bool {
@@ -25,8 +26,21 @@ fn spaces_long_tails() -> Bool {
   is_estimated_at(items, earlier + later)
 }
 
-fn is_estimated_at(items: [Range], dates: [Int]) -> Bool {
-  for at, item in undated.date(items) {
+// The items are placed 7 apart, and are rounded outward from the two exact dates in the middle.
+fn rounds_both_ways() -> Bool {
+  middle = count / 2
+  var items = List.filled(count, Range.unknown())
+  var dates = List.filled_by(count, at => (at * 7 + 4) / 10 * 10)
+  for at in [middle, middle + 1] {
+    items[at] = Range.exactly(at * 7)
+    dates[at] = at * 7
+  }
+
+  is_estimated_at(items, dates, step: 10)
+}
+
+fn is_estimated_at(items: [Range], dates: [Int], step: Step = 1) -> Bool {
+  for at, item in undated.date(items, step: step) {
     if item.estimate != dates[at] {
       Log.line("item {at} is estimated at {item.estimate}, and not at {dates[at]}")
       return false
