@@ -10,7 +10,7 @@ part proofs/estimates
 import ./clues { Gap, Range, are_outermost_closed, is_valid }
 import ./pace { Direction, Length, Pace, half, rounding_keeps_gap }
 import ./spacing { is_spacing, spread }
-import ./windows { Window, are_tight, follows_from, leads_into }
+import ./windows { Window, are_linked, are_tight, follows_from, is_dating, leads_into }
 
 pub fn estimate(items: [Range], gaps: [Gap], windows: [Window], bounds: [Range]) -> List<Int> {
   proved require are_tight(windows, items, gaps) and bounds.size == items.size

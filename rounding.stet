@@ -3,7 +3,7 @@
 must not panic
 
 import ./clues { Gap }
-import ./windows { Window }
+import ./windows { Window, are_linked, is_dating }
 
 // Estimates are rounded to multiples of this, which is in the same unit as the dates.
 pub type Step = Int where it >= 1
@@ -11,24 +11,45 @@ pub type Step = Int where it >= 1
 // Works outward from the item at start, so that no item is moved by one that's further out. The
 // windows are tight, so whatever date one item gets, there's always one left for the next.
 pub fn round_dating(
-  take dates: List<Int>,
+  dates: [Int],
   step: Step,
   start: Size,
   windows: [Window],
   gaps: [Gap],
 ) -> List<Int> {
-  if step == 1 or dates.is_empty() { return dates }
+  proved require dates.is_empty() or (is_dating(dates, windows, gaps) and start < dates.size)
+  proved require dates.is_empty()
+    or every i, gap in gaps { are_linked(windows[i], gap, windows[i + 1]) }
 
-  var rounded = dates
-  rounded[start] = round_within(windows[start], rounded[start], step)
+  claim result.size == dates.size
+  claim dates.is_empty() or is_dating(result, windows, gaps)
+  claim every i, date in dates { 2 * (result[i] - date).abs() <= step }
+  claim every i in 0..dates.size { is_rounded_at(i, result, dates, step, start, windows, gaps) }
+
+  var rounded = copy dates
+  if step == 1 or dates.is_empty() { return rounded }
+
+  rounded[start] = round_within(windows[start], dates[start], step)
   for at in start..gaps.size {
+    invariant rounded.size == dates.size
+    invariant every i in start..at + 1 {
+      is_rounded_at(i, rounded, dates, step, start, windows, gaps)
+        and 2 * (rounded[i] - dates[i]).abs() <= step
+    }
+
     allowed = windows[at + 1].after(rounded[at], gaps[at])
-    rounded[at + 1] = round_within(allowed, rounded[at + 1], step)
+    rounded[at + 1] = round_within(allowed, dates[at + 1], step)
   }
 
   for at in reverse 0..start {
+    invariant rounded.size == dates.size
+    invariant every i in at..dates.size {
+      is_rounded_at(i, rounded, dates, step, start, windows, gaps)
+        and 2 * (rounded[i] - dates[i]).abs() <= step
+    }
+
     allowed = windows[at].before(gaps[at], Window { low: rounded[at + 1], high: rounded[at + 1] })
-    rounded[at] = round_within(allowed, rounded[at], step)
+    rounded[at] = round_within(allowed, dates[at], step)
   }
 
   rounded
@@ -42,7 +63,54 @@ fn round_within(allowed: Window, date: Int, step: Step) -> Int {
 
 // A tie goes to the earlier one. It may be beyond the ends of Int.
 fn nearest_multiple(date: Int, step: Step) -> i128 {
+  claim result == multiple_for(date, step)
+
   excess = date.floor_mod(step)
   below = i128(date) - excess
   if excess <= step - excess { below } else { below + step }
+}
+
+// The multiple of the step that's nearest to the date, or the earlier one on a tie.
+pub spec fn multiple_for(date: Int, step: Step) -> Int {
+  claim result.floor_mod(step) == 0 and -step < 2 * (date - result) <= step
+
+  (date + (step - 1) / 2).floor_div(step) * step
+}
+
+// Whether the item's window allows this date, and so does its gap to the neighbor nearer to start.
+pub spec fn is_open(
+  at: Int,
+  date: Int,
+  rounded: [Int],
+  start: Int,
+  windows: [Window],
+  gaps: [Gap],
+) -> Bool {
+  rounded.size == windows.size == gaps.size + 1
+    and 0 <= at < rounded.size
+    and 0 <= start < rounded.size
+    and windows[at].has(date)
+    and (if at > start { gaps[at - 1].allows(date - rounded[at - 1]) })
+    and if at < start { gaps[at].allows(rounded[at + 1] - date) }
+}
+
+// The item has its multiple if that's open to it, and otherwise the nearest date that is.
+pub spec fn is_rounded_at(
+  at: Int,
+  rounded: [Int],
+  dates: [Int],
+  step: Step,
+  start: Int,
+  windows: [Window],
+  gaps: [Gap],
+) -> Bool {
+  if not (0 <= at < rounded.size == dates.size) { return false }
+  (date, multiple) = (rounded[at], multiple_for(dates[at], step))
+  is_open(at, date, rounded, start, windows, gaps)
+    and if is_open(at, multiple, rounded, start, windows, gaps) {
+      date == multiple
+    } else {
+      date == dates[at]
+        or not is_open(at, date + (dates[at] - date).sign(), rounded, start, windows, gaps)
+    }
 }

@@ -239,6 +239,12 @@ pub fn judge_with_gaps(
   validate(items, gaps)
   validate_trusts(items, all_trusts)
   all_verdicts = verdicts_of(Evidence { items, gaps, trusts: all_trusts })
+
+  // The definition allows only these verdicts.
+  prove every judged: List<Verdict> {
+    if evidence.has_verdicts(judged) { judged == all_verdicts }
+  }
+
   proof kept_ranges_agree(evidence, all_verdicts)
   proof each_doubt_has_a_rival(evidence, all_verdicts)
   dated = date_with_gaps(kept_ranges(items, all_verdicts), gaps, step)

@@ -142,6 +142,22 @@ pub spec fn leads_into(window: Window, gap: Gap, next: Window) -> Bool {
     and (if gap.most is some(most) { next.low <= window.low + most } else { true })
 }
 
+// The dates satisfy every window and gap.
+pub spec fn is_dating(dates: [Int], windows: [Window], gaps: [Gap]) -> Bool {
+  dates.size == windows.size == gaps.size + 1
+    and (every i, window in windows { window.has(dates[i]) })
+    and every i, gap in gaps { gap.allows(dates[i + 1] - dates[i]) }
+}
+
+// Any date in either window can be continued across the gap into the other.
+pub spec fn are_linked(window: Window, gap: Gap, next: Window) -> Bool {
+  window.low <= window.high
+    and next.low <= next.high
+    and gap.makes_sense()
+    and follows_from(window, gap, next)
+    and leads_into(window, gap, next)
+}
+
 pub spec fn are_reachable(windows: [Window], items: [Range], gaps: [Gap]) -> Bool {
   windows.size == items.size
     and is_well_formed(items, gaps)

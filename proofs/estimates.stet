@@ -4,22 +4,6 @@ part of estimates
 
 spec fn only(date: Int) -> Window { Window { low: date, high: date } }
 
-// The dates satisfy every window and gap.
-spec fn is_dating(dates: [Int], windows: [Window], gaps: [Gap]) -> Bool {
-  dates.size == windows.size == gaps.size + 1
-    and (every i, window in windows { window.has(dates[i]) })
-    and every i, gap in gaps { gap.allows(dates[i + 1] - dates[i]) }
-}
-
-// Any date in either window can be continued across the gap into the other.
-spec fn are_linked(window: Window, gap: Gap, next: Window) -> Bool {
-  window.low <= window.high
-    and next.low <= next.high
-    and gap.makes_sense()
-    and follows_from(window, gap, next)
-    and leads_into(window, gap, next)
-}
-
 // Wherever a walk has got to, it can cross the next gap into the next window.
 spec fn can_walk(from: Int, direction: Direction, windows: [Window], gaps: [Gap]) -> Bool {
   windows.size == gaps.size and every i, gap in gaps {
