@@ -64,6 +64,9 @@ fn propose(items: [Range], gaps: [Gap], windows: [Window], bounds: [Range]) -> L
 // Returns the core's first and last items. If clues enclose nothing, one item stands in for it.
 pub fn core_of(items: [Range]) -> (Size, Size) {
   claim if items.size > 0 { result.0 <= result.1 < items.size }
+  claim every first: Int, last: Int {
+    if are_outermost_closed(first, last, items) { result.0 == first and result.1 == last }
+  }
 
   if items.find_where(is_closed) is some(first_closed)
       and items.find_last_where(is_closed) is some(last_closed)

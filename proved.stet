@@ -1,11 +1,18 @@
 // Laws that check the definitions in which the package's claims are written. They say what an
-// unbounded side and a conflict mean for a caller, in terms of the ranges and gaps alone. The last
-// law compares two calls, which a claim on the function can't do.
+// unbounded side and a conflict mean for a caller, in terms of the ranges and gaps alone. The later
+// laws compare two calls, which a claim on the function can't do.
 
-import ./clues { Gap, Range, are_outermost_closed, satisfies }
+import ./blame { blame }
+import ./bounds { bounds_of }
+import ./clues { Gap, Range, are_outermost_closed, is_valid, satisfies }
 import ./conflicts { Conflict, least_total, most_total }
-import ./undated { Dated, date_with_gaps }
-import ./windows { tighten }
+import ./estimates { core_of, estimate }
+import ./rounding { Step, is_rounding, multiple_for, multiple_is_taken, roundings_agree }
+import ./trust { Trust, trusts_or_default }
+import ./undated { Dated, date_with_gaps, judge_with_gaps }
+import ./verdicts { kept_ranges, verdicts_of }
+import ./ways { Evidence }
+import ./windows { is_dating, tighten }
 
 // Each way to write a range allows the dates that its name says.
 pub proof fn ranges_mean_what_they_say(a: Int, b: Int, date: Int) {
@@ -19,10 +26,10 @@ pub proof fn ranges_mean_what_they_say(a: Int, b: Int, date: Int) {
 }
 
 // The items that are reported as unbounded on a side can be moved any distance that way.
-pub proof fn unbounded_items_move_freely(items: [Range], gaps: [Gap], distance: Int) {
+pub proof fn unbounded_items_move_freely(items: [Range], gaps: [Gap], step: Step, distance: Int) {
   require distance >= 0
 
-  claim if date_with_gaps(items, gaps) returns dated {
+  claim if date_with_gaps(items, gaps, step) returns dated {
     satisfies(
       dated.map(item => item.estimate - if item.earliest is none { distance } else { 0 }),
       items,
@@ -30,7 +37,7 @@ pub proof fn unbounded_items_move_freely(items: [Range], gaps: [Gap], distance: 
     )
   }
 
-  claim if date_with_gaps(items, gaps) returns dated {
+  claim if date_with_gaps(items, gaps, step) returns dated {
     satisfies(
       dated.map(item => item.estimate + if item.latest is none { distance } else { 0 }),
       items,
@@ -67,20 +74,21 @@ pub proof fn enclosed_estimates_go_by_bounds(
   items: [Range],
   others: [Range],
   gaps: [Gap],
+  step: Step,
   first: Int,
   last: Int,
 ) {
   require are_outermost_closed(first, last, items), are_outermost_closed(first, last, others)
 
-  claim if date_with_gaps(items, gaps) returns a
-      and date_with_gaps(others, gaps) returns b
+  claim if date_with_gaps(items, gaps, step) returns a
+      and date_with_gaps(others, gaps, step) returns b
       and have_same_bounds(a, b, first, last) {
     every i in first..last + 1 { a[i].estimate == b[i].estimate }
   }
 
   // An enclosed item is limited on both sides, so its bounds are its window.
-  if date_with_gaps(items, gaps) returns a
-      and date_with_gaps(others, gaps) returns b
+  if date_with_gaps(items, gaps, step) returns a
+      and date_with_gaps(others, gaps, step) returns b
       and have_same_bounds(a, b, first, last) {
     (ours, theirs) = (tighten(items, gaps), tighten(others, gaps))
     prove every i in first..last + 1 {
@@ -92,13 +100,124 @@ pub proof fn enclosed_estimates_go_by_bounds(
     }
 
     prove ours[first..last + 1] == theirs[first..last + 1]
+
+    // So they're the same before they're rounded, and the rounding starts with them.
+    our_dates = estimate(items, gaps, ours, bounds_of(ours, items, gaps))
+    their_dates = estimate(others, gaps, theirs, bounds_of(theirs, others, gaps))
+    prove our_dates[first..last + 1] == their_dates[first..last + 1]
+    prove core_of(items).0 == first and core_of(others).0 == first
+    prove is_rounding(estimates_in(a), our_dates, step, first, ours, gaps)
+    prove is_rounding(estimates_in(b), their_dates, step, first, theirs, gaps)
+    prove every i in first..last + 1 { a[i].estimate == b[i].estimate } by {
+      roundings_agree(
+        i,
+        estimates_in(a),
+        our_dates,
+        ours,
+        estimates_in(b),
+        their_dates,
+        theirs,
+        step,
+        first,
+        gaps,
+      )
+    }
   }
 }
+
+spec fn estimates_in(dated: [Dated]) -> [Int] { dated.map(item => item.estimate) }
 
 spec fn have_same_bounds(a: [Dated], b: [Dated], first: Int, last: Int) -> Bool {
   every i, item in a {
     if first <= i <= last and i < b.size {
       item.earliest == b[i].earliest and item.latest == b[i].latest
+    }
+  }
+}
+
+// A step changes no bound or failure.
+pub proof fn step_only_changes_estimates(items: [Range], gaps: [Gap], step: Step) {
+  claim if date_with_gaps(items, gaps) returns plain {
+    date_with_gaps(items, gaps, step) returns dated
+      and dated.size == plain.size
+      and have_same_bounds(plain, dated, 0, items.size)
+  }
+
+  claim if date_with_gaps(items, gaps) fails expected {
+    date_with_gaps(items, gaps, step) fails problem and problem == expected
+  }
+}
+
+// Nor does it change a verdict or a conflict.
+pub proof fn step_changes_no_verdict(items: [Range], gaps: [Gap], trusts: [Trust]?, step: Step) {
+  claim if judge_with_gaps(items, gaps, trusts) returns plain
+      and judge_with_gaps(items, gaps, trusts, step) returns judged {
+    judged.size == plain.size and every i, item in judged {
+      item.verdict == plain[i].verdict
+        and item.conflict == plain[i].conflict
+        and item.dated.earliest == plain[i].dated.earliest
+        and item.dated.latest == plain[i].dated.latest
+    }
+  }
+
+  // If either call fails, the other fails in the same way.
+  claim if judge_with_gaps(items, gaps, trusts) fails expected {
+    judge_with_gaps(items, gaps, trusts, step) fails problem and problem == expected
+  }
+
+  claim if judge_with_gaps(items, gaps, trusts, step) fails expected {
+    judge_with_gaps(items, gaps, trusts) fails problem and problem == expected
+  }
+
+  // The verdicts come before the dating, which is all that the step is given to.
+  if judge_with_gaps(items, gaps, trusts) returns plain
+      and judge_with_gaps(items, gaps, trusts, step) returns judged {
+    verdicts = verdicts_of(Evidence { items, gaps, trusts: trusts_or_default(items, trusts) })
+    prove plain.map(item => item.verdict) == verdicts
+    prove judged.map(item => item.verdict) == verdicts
+    prove plain.map(item => item.conflict) == blame(items, gaps, verdicts)
+    prove judged.map(item => item.conflict) == blame(items, gaps, verdicts)
+    step_only_changes_estimates(kept_ranges(items, verdicts), gaps, step)
+  }
+}
+
+// How the estimates with a step compare with those without one.
+pub proof fn step_rounds_estimates(items: [Range], gaps: [Gap], step: Step) {
+  // They're all at their nearest multiples, whenever the clues allow that.
+  claim if date_with_gaps(items, gaps) returns plain
+      and date_with_gaps(items, gaps, step) returns dated
+      and is_valid(plain.map(item => multiple_for(item.estimate, step)), items, gaps) {
+    every i, item in dated { item.estimate == multiple_for(plain[i].estimate, step) }
+  }
+
+  // One only misses its multiple if moving it there would break a clue.
+  claim if date_with_gaps(items, gaps) returns plain
+      and date_with_gaps(items, gaps, step) returns dated {
+    every i, item in dated {
+      multiple = multiple_for(plain[i].estimate, step)
+      item.estimate == multiple
+        or not is_valid(estimates_in(dated).with_item_at(i, multiple), items, gaps)
+    }
+  }
+
+  // None moves by more than half a step, however many neighbors push it.
+  claim if date_with_gaps(items, gaps) returns plain
+      and date_with_gaps(items, gaps, step) returns dated {
+    every i, item in dated { 2 * (item.estimate - plain[i].estimate).abs() <= step }
+  }
+
+  if date_with_gaps(items, gaps) returns plain and date_with_gaps(items, gaps, step) returns dated {
+    windows = tighten(items, gaps)
+    dates = estimate(items, gaps, windows, bounds_of(windows, items, gaps))
+    start = core_of(items).0
+    prove estimates_in(plain) == dates
+    prove is_rounding(estimates_in(dated), dates, step, start, windows, gaps)
+    if is_valid(plain.map(item => multiple_for(item.estimate, step)), items, gaps)
+        and items.size > 0 {
+      prove is_dating(dates.map(date => multiple_for(date, step)), windows, gaps)
+      prove every i, item in dated { item.estimate == multiple_for(plain[i].estimate, step) } by {
+        multiple_is_taken(i, estimates_in(dated), dates, step, start, windows, gaps)
+      }
     }
   }
 }

@@ -2,6 +2,8 @@
 
 must not panic
 
+part proofs/rounding
+
 import ./clues { Gap }
 import ./windows { Window, are_linked, is_dating }
 
@@ -21,10 +23,9 @@ pub fn round_dating(
   proved require dates.is_empty()
     or every i, gap in gaps { are_linked(windows[i], gap, windows[i + 1]) }
 
-  claim result.size == dates.size
+  claim is_rounding(result, dates, step, start, windows, gaps)
   claim dates.is_empty() or is_dating(result, windows, gaps)
   claim every i, date in dates { 2 * (result[i] - date).abs() <= step }
-  claim every i in 0..dates.size { is_rounded_at(i, result, dates, step, start, windows, gaps) }
 
   var rounded = copy dates
   if step == 1 or dates.is_empty() { return rounded }
@@ -77,8 +78,20 @@ pub spec fn multiple_for(date: Int, step: Step) -> Int {
   (date + (step - 1) / 2).floor_div(step) * step
 }
 
+pub spec fn is_rounding(
+  rounded: [Int],
+  dates: [Int],
+  step: Step,
+  start: Int,
+  windows: [Window],
+  gaps: [Gap],
+) -> Bool {
+  rounded.size == dates.size
+    and every i in 0..dates.size { is_rounded_at(i, rounded, dates, step, start, windows, gaps) }
+}
+
 // Whether the item's window allows this date, and so does its gap to the neighbor nearer to start.
-pub spec fn is_open(
+spec fn is_open(
   at: Int,
   date: Int,
   rounded: [Int],
@@ -95,7 +108,7 @@ pub spec fn is_open(
 }
 
 // The item has its multiple if that's open to it, and otherwise the nearest date that is.
-pub spec fn is_rounded_at(
+spec fn is_rounded_at(
   at: Int,
   rounded: [Int],
   dates: [Int],
