@@ -32,7 +32,6 @@ pub fn round_dating(
 
   rounded[start] = round_within(windows[start], dates[start], step)
   for at in start..gaps.size {
-    invariant rounded.size == dates.size
     invariant every i in start..at + 1 {
       is_rounded_at(i, rounded, dates, step, start, windows, gaps)
         and 2 * (rounded[i] - dates[i]).abs() <= step
@@ -43,7 +42,6 @@ pub fn round_dating(
   }
 
   for at in reverse 0..start {
-    invariant rounded.size == dates.size
     invariant every i in at..dates.size {
       is_rounded_at(i, rounded, dates, step, start, windows, gaps)
         and 2 * (rounded[i] - dates[i]).abs() <= step
