@@ -34,6 +34,16 @@ fn year_between(first: Int, last: Int) -> Int? {
   dated[1].estimate
 }
 
+fn decade_between(first: Int, last: Int) -> Int? {
+  claim if result is some(year) { first <= year <= last }
+  claim never panics
+  claim terminates
+
+  items = [Range.exactly(first), Range.unknown(), Range.exactly(last)]
+  dated = undated.date_with_gaps(items, [Gap {}; 2], step: 10) catch _ { return none }
+  dated[1].estimate
+}
+
 fn estimates_despite_doubts(items: [Range]) -> List<Int>? {
   claim if result is some(dates) { dates.size == items.size }
   claim never panics
@@ -44,7 +54,7 @@ fn estimates_despite_doubts(items: [Range]) -> List<Int>? {
 }
 
 fn main() -> u8 {
-  if estimates_despite_doubts([]) is none { return 1 }
+  if estimates_despite_doubts([]) is none or decade_between(1803, 1897) is none { return 1 }
   if estimates([]) is not none and year_between(1850, 1860) is not none { 0 } else { 1 }
 }
 STET
