@@ -23,6 +23,12 @@ test "the second gap is probably three times as long as the first" {
   expect dated[3] == Dated { earliest: 42, latest: none, estimate: 50 }
 }
 
+test "with a step of 10, the estimates are decades" {
+  layers = [Range.exactly(1800), Range.unknown(), Range.unknown(), Range.exactly(1900)]
+  expect undated.date(layers).map(item => item.estimate) == [1800, 1833, 1867, 1900]
+  expect undated.date(layers, step: 10).map(item => item.estimate) == [1800, 1830, 1870, 1900]
+}
+
 test "a conflict says which clues can't all be right" {
   items = [Range.exactly(1850), Range.unknown(), Range.not_after(1853)]
   expect undated.date(items, Gap { least: 2 })
@@ -53,12 +59,13 @@ between items `i` and `i + 1`, and every limit includes its ends.
 
 | Name | What it is |
 |-|-|
-| `date(items, gap)` | Dates a list whose gaps all have the same limits. Leave out `gap` if only the order is known. |
-| `date_with_gaps(items, gaps)` | The same, with one gap for each pair of neighbors. |
-| `judge(items, gap, trusts)` | Sets aside the ranges that are in doubt, and dates the list from the rest. `gap` and `trusts` can be left out. |
-| `judge_with_gaps(items, gaps, trusts)` | The same, with one gap for each pair of neighbors. |
+| `date(items, gap, step)` | Dates a list whose gaps all have the same limits. Leave out `gap` if only the order is known, and `step` for no rounding. |
+| `date_with_gaps(items, gaps, step)` | The same, with one gap for each pair of neighbors. |
+| `judge(items, gap, trusts, step)` | Sets aside the ranges that are in doubt, and dates the list from the rest. `gap`, `trusts` and `step` can be left out. |
+| `judge_with_gaps(items, gaps, trusts, step)` | The same, with one gap for each pair of neighbors. |
 | `Range` | An item's own clue: `unknown()`, `exactly(d)`, `between(a, b)`, `not_before(d)` or `not_after(d)`. |
 | `Gap { least, most, weight }` | By default a gap is at least 0, has no most, and has a weight of 1. A weight has to be positive, which is checked at run time. |
+| `Step` | What estimates are rounded to multiples of, such as 10 for decades. The default is 1. It has to be positive, which is checked at run time. |
 | `Dated { earliest, latest, estimate }` | The answer for one item. A bound is `none` if the item is unbounded on that side. |
 | `Trust` | How far one item's range is trusted: `:level(n)`, for any Int from 1 up, or `:certain`. The default is `:level(1)`. It means nothing for an unknown range. |
 | `Judged { verdict, conflict, dated }` | The answer for one item from `judge`. Its `Verdict` is `:kept`, `:rejected` or `:disputed`, and `conflict` is `none` if it's kept. |
@@ -73,7 +80,8 @@ conflict makes them fail. The other two only fail with a conflict between certai
 | `BadTrust` | Only when judging: there isn't one trust for each item, or a known range's trust is below 1. |
 | `OutOfRange` | No clues conflict, or none that are kept, but the gaps would push some date beyond what an Int can hold. |
 
-`date` takes O(n log n) time. A million items took 1 to 7 seconds and 200 to 500 MB.
+`date` takes O(n log n) time. A million items took 1 to 7 seconds and 200 to 500 MB. A step
+adds too little to measure.
 
 ## Which dates are doubted
 A *way out* is a set of ranges, none of them certain, without which no conflict is left. It costs the
@@ -132,12 +140,26 @@ The clues can't say how loose is too loose, so a loose one still moves the estim
 So give a lifetime as "not before" on the first item and "not after" on the last, and not as a range
 on each item. Not before 1800, 1850, 1851, not after 1900 gives 1849, 1850, 1851 and 1852.
 
+## Round numbers
+With a step, the estimates are placed as above, and then each is rounded to the nearest multiple of
+the step. Multiples are counted from 0, and a tie goes to the earlier one. Neighbors may end up with
+the same estimate. Bounds aren't rounded.
+
+**The clues come first, so an estimate isn't always a multiple.** If its multiple would break a range
+or a gap, it stays where it was, or as near as a rounded neighbor allows. With a step of 10:
+
+| Clues | Without a step | With it |
+|-|-|-|
+| 1803, unknown, unknown, 1897 | 1803, 1834, 1866, 1897 | 1803, 1830, 1870, 1897 |
+| Between 1851 and 1857 | 1854 | 1854 |
+| Two between 1840 and 1858, at least 4 apart | 1846, 1852 | 1850, 1854 |
+
 ## What's proved
 Every call returns or fails. None panics or runs forever, whatever its clues, though one could run out
 of memory.
 
 A *valid dating* gives each item an Int that satisfies every range and gap. For every call of
-`date_with_gaps`:
+`date_with_gaps`, with any step:
 - An exact date is never altered.
 - The estimates together are a valid dating.
 - No valid dating puts an item outside its bounds, and each finite bound is reached by one.
@@ -155,19 +177,27 @@ A *valid dating* gives each item an Int that satisfies every range and gap. For 
 - Where two or more items have closed ranges, adding, changing or removing one-sided clues changes no
   enclosed item's estimate, so long as the call succeeds and no enclosed item's bound moves.
 
+Compared with the same call without a step:
+- The bounds, or the failure, are the same.
+- Every estimate is rounded to its nearest multiple, whenever those multiples are a valid dating.
+- Otherwise an estimate only misses its multiple if moving it there, with the others as they are,
+  wouldn't leave a valid dating.
+- No estimate moves by more than half a step.
+
 `date` answers and refuses exactly as `date_with_gaps` does with that gap between each pair, and
 each way to write a `Range` allows the dates that its name says.
 
-For every call of `judge_with_gaps`:
+For every call of `judge_with_gaps`, with any step:
 - The verdicts are exactly as defined above. A certain or unknown range is never set aside, and
   nothing is set aside from clues that have a valid dating.
 - The bounds and estimates, or the `OutOfRange`, are those that `date_with_gaps` gives for the kept
-  ranges. A kept exact date is never altered.
+  ranges and that step. A kept exact date is never altered.
 - Each range that's set aside has a conflict that's true of the caller's own clues, and its other item
   is chosen as above. A kept range has none.
 - A `BadClue` comes first, as in `date_with_gaps`, and then a `BadTrust`, which names the first fault.
   Otherwise the call fails with a `Conflict` exactly when two certain ranges conflict, and names the
   first among the certain ranges alone, by the same rule as `date_with_gaps`.
+- The step changes no bound, verdict, conflict or failure.
 
 `judge` answers and refuses exactly as `judge_with_gaps` does with that gap between each pair.
 
@@ -186,6 +216,8 @@ slow/importer.sh tries such a program, and has to be run by hand.
 - Which stretches are spaced, and between what dates: the margins, the items that count as enclosed,
   the pace outside them, and where a list with one date or none is put. The estimates are compared
   with a slow model of all that, on lists of up to 7 items with small numbers.
+- Which item is rounded first, and so which of two neighbors gets its multiple if only one can. The
+  same model covers that.
 - That a loose limit on the first or last item doesn't move the items outside the closed ranges
   either. Drawn lists of 7 items are dated with and without one.
 - That spacing at a shared pace gives the least sum of size² / weight.
@@ -194,5 +226,5 @@ slow/importer.sh tries such a program, and has to be run by hand.
   2,000 ranges that conflict. The times above and memory were measured by hand.
 
 ## What's checked at run time
-A weight below 1 panics in the caller's own code, where the `Gap` is built. Test a weight that comes
-from outside with `Weight.of`.
+A weight below 1 panics in the caller's own code, where the `Gap` is built, and so does a step below
+1, where it's passed. Test one that comes from outside with `Weight.of` or `Step.of`.

@@ -63,6 +63,7 @@ test "a step is a whole number from 1 up" {
 test "an empty list needs no rounding" { expect estimates([], 10).is_empty() }
 
 test "an exact date isn't rounded, and the items around it still are" {
+  expect estimates([on(1803), unknown, unknown, on(1897)], 1) == [1803, 1834, 1866, 1897]
   expect estimates([unknown, on(1803), unknown, unknown, on(1897), unknown], 10)
     == [1770, 1803, 1830, 1870, 1897, 1930]
 }
@@ -81,6 +82,7 @@ test "two estimates aren't both rounded if that would break the gap between them
 }
 
 test "an estimate that can't be rounded moves only as far as a rounded neighbor makes it" {
+  expect estimates([Range.between(1840, 1858); 2], 1, Gap { least: 4 }) == [1846, 1852]
   expect estimates([Range.between(1840, 1858); 2], 10, Gap { least: 4 }) == [1850, 1854]
 
   items = [unknown, Range.between(1800, 1868), unknown]
