@@ -80,8 +80,8 @@ conflict makes them fail. The other two only fail with a conflict between certai
 | `BadTrust` | Only when judging: there isn't one trust for each item, or a known range's trust is below 1. |
 | `OutOfRange` | No clues conflict, or none that are kept, but the gaps would push some date beyond what an Int can hold. |
 
-`date` takes O(n log n) time. A million items took 1 to 7 seconds and 200 to 500 MB. A step
-adds too little to measure.
+`date` takes O(n log n) time. A million items took 1 to 7 seconds and 200 to 500 MB. They
+take about as long with a step as without one.
 
 ## Which dates are doubted
 A *way out* is a set of ranges, none of them certain, without which no conflict is left. It costs the
