@@ -156,7 +156,7 @@ or a gap, it stays where it was, or as near as a rounded neighbor allows. With a
 
 ## What's proved
 Every call returns or fails. None panics or runs forever, whatever its clues, though one could run out
-of memory.
+of memory. A weight or a step below 1 panics before the call, as the last section says.
 
 A *valid dating* gives each item an Int that satisfies every range and gap. For every call of
 `date_with_gaps`, with any step:
@@ -180,20 +180,22 @@ A *valid dating* gives each item an Int that satisfies every range and gap. For 
 Compared with the same call without a step:
 - The bounds, or the failure, are the same.
 - Every estimate is rounded to its nearest multiple, whenever those multiples are a valid dating.
-- Otherwise an estimate only misses its multiple if moving it there, with the others as they are,
-  wouldn't leave a valid dating.
+- An estimate is only left off its nearest multiple if moving it there, while the others stay put,
+  would break a range or a gap, or go beyond what an Int can hold.
 - No estimate moves by more than half a step.
 
 `date` answers and refuses exactly as `date_with_gaps` does with that gap between each pair, and
 each way to write a `Range` allows the dates that its name says.
 
 For every call of `judge_with_gaps`, with any step:
-- The verdicts are exactly as defined above. A certain or unknown range is never set aside, and
-  nothing is set aside from clues that have a valid dating.
+- The verdicts are exactly as "Which dates are doubted" defines them, given what each range costs to
+  set aside. That a trust of `:level(n)` costs n is only tested.
+- A certain or unknown range is never set aside, and nothing is set aside from clues that have a valid
+  dating.
 - The bounds and estimates, or the `OutOfRange`, are those that `date_with_gaps` gives for the kept
   ranges and that step. A kept exact date is never altered.
-- Each range that's set aside has a conflict that's true of the caller's own clues, and its other item
-  is chosen as above. A kept range has none.
+- Each range that's set aside has a conflict that's true of the caller's own clues. It's with the
+  nearest kept range that it conflicts with, or else the nearest disputed one. A kept range has none.
 - A `BadClue` comes first, as in `date_with_gaps`, and then a `BadTrust`, which names the first fault.
   Otherwise the call fails with a `Conflict` exactly when two certain ranges conflict, and names the
   first among the certain ranges alone, by the same rule as `date_with_gaps`.
@@ -201,11 +203,11 @@ For every call of `judge_with_gaps`, with any step:
 
 `judge` answers and refuses exactly as `judge_with_gaps` does with that gap between each pair.
 
-Spacing is proved one stretch at a time. Given two fixed dates and the items between them, the
-spacing step finds exact dates at which every gap is one shared pace times its weight, or the nearest
-size that it allows. The pace only changes at an item that's held back by a bound, and only in the
-direction that the bound forces. Each date is then rounded to the nearest, and on a tie the earlier.
-The proof stops there, and doesn't say that the step is given the right stretches.
+**That the estimates are spaced by their weights is only partly proved.** The proof covers the routine
+that spaces one stretch of items between two fixed dates. It shares out the time by weight, as nearly
+as the gaps' limits allow, and the pace only changes where a bound holds an item back. Each date is
+then rounded to the nearest whole one, or the earlier on a tie. That a call gives this routine the
+right stretches, and returns the dates that it finds, is only tested.
 
 Your own claims can rely on the calls' claims, including that they never panic and always end.
 But Stet refuses a call from a file that says `must not panic`, so write `claim never panics` on your
@@ -213,15 +215,15 @@ function instead. `stet add` mentions four loops that may not terminate, which a
 slow/importer.sh tries such a program, and has to be run by hand.
 
 ## What's only tested
-- Which stretches are spaced, and between what dates: the margins, the items that count as enclosed,
-  the pace outside them, and where a list with one date or none is put. The estimates are compared
-  with a slow model of all that, on lists of up to 7 items with small numbers.
+- Where in its bounds each estimate falls: the stretches that are spaced, the margins, the items that
+  count as enclosed, the pace outside them, and where a list with one date or none is put. The estimates
+  are compared with a slow model of all that, on lists of up to 7 items with small numbers.
 - Which item is rounded first, and so which of two neighbors gets its multiple if only one can. The
   same model covers that.
 - That a loose limit on the first or last item doesn't move the items outside the closed ranges
   either. Drawn lists of 7 items are dated with and without one.
 - That spacing at a shared pace gives the least sum of size² / weight.
-- The defaults of a `Gap`, and the wording of failures.
+- The defaults of a `Gap`, the default step of `date` and `judge`, and the wording of failures.
 - That a long list is dated or judged in good time. Scripts date and judge a million items, and judge
   2,000 ranges that conflict. The times above and memory were measured by hand.
 
