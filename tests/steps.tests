@@ -90,6 +90,30 @@ test "an estimate that can't be rounded moves only as far as a rounded neighbor 
   expect estimates(items, 10, Gap { least: 3, most: 3 }) == [1827, 1830, 1833]
 }
 
+test "an estimate that's already round isn't pushed off by a neighbor's rounding" {
+  gap = Gap { least: 1 }
+  expect estimates([on(1844), unknown, unknown, unknown, on(1856)], 10, gap)
+    == [1844, 1847, 1850, 1853, 1856]
+
+  items = [on(1838), unknown, unknown, unknown, on(1854)]
+  expect estimates(items, 1, gap) == [1838, 1842, 1846, 1850, 1854]
+  expect estimates(items, 10, gap) == [1838, 1840, 1846, 1850, 1854]
+}
+
+test "the first item to be rounded gives way to one that's already round" {
+  expect estimates([Range.between(1842, 1854); 2], each(1, 10), Gap { least: 4 }) == [1846, 1850]
+
+  items = [unknown, Range.between(1840, 1854), unknown]
+  gap = Gap { least: 3, most: 3 }
+  expect estimates(items, 10, gap) == [1844, 1847, 1850]
+  expect undated.judge(items, gap, step: 10).map(item => item.dated.estimate) == [1844, 1847, 1850]
+}
+
+test "an estimate that's already round isn't pulled off by a gap's most" {
+  expect estimates([on(1840), unknown, unknown, unknown, on(1860)], 10, Gap { most: 8 })
+    == [1840, 1845, 1850, 1855, 1860]
+}
+
 test "neighbors are rounded together if the gap between them only allows that" {
   expect estimates([unknown, Range.between(1800, 1868), unknown], 10, Gap { least: 20, most: 20 })
     == [1810, 1830, 1850]
