@@ -183,6 +183,14 @@ pub proof fn step_changes_no_verdict(items: [Range], gaps: [Gap], trusts: [Trust
 
 // How the estimates with a step compare with those without one.
 pub proof fn step_rounds_estimates(items: [Range], gaps: [Gap], step: Step) {
+  // One that's already a multiple stays where it is.
+  claim if date_with_gaps(items, gaps) returns plain
+      and date_with_gaps(items, gaps, step) returns dated {
+    every i, item in dated {
+      if plain[i].estimate.floor_mod(step) == 0 { item.estimate == plain[i].estimate }
+    }
+  }
+
   // They're all at their nearest multiples, whenever the clues allow that.
   claim if date_with_gaps(items, gaps) returns plain
       and date_with_gaps(items, gaps, step) returns dated

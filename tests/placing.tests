@@ -107,13 +107,19 @@ fn expect_as_modeled(items: [Range], gaps: [Gap]) {
   for step in [2, 3, 10, 25] {
     stepped = undated.date_with_gaps(items, gaps, step)
     expect bounds_in(stepped) == bounds_in(dated)
-    expect stepped.map(item => item.estimate)
-      == rounded(placed, step, items, gaps, bounds_in(dated))
+    expect stepped.map(item => item.estimate) == rounded(placed, step, items, gaps)
   }
 }
 
-// Each item tries its nearest multiple, and then every date by its distance from where it was.
-fn rounded(placed: [Int], step: Step, items: [Range], gaps: [Gap], bounds: [Range]) -> List<Int> {
+// The estimates that are already round count as exact dates. Each item then tries its nearest
+// multiple, and then every date by its distance from where it was.
+fn rounded(placed: [Int], step: Step, items: [Range], gaps: [Gap]) -> List<Int> {
+  var pinned = copy items
+  for at, date in placed {
+    if date % step == 0 { pinned[at] = Range.exactly(date) }
+  }
+
+  bounds = bounds_in(undated.date_with_gaps(pinned, gaps))
   start = if closed_positions(items) is [first, .., _] {
     first
   } else {
