@@ -1,13 +1,7 @@
 # Notes
 
 ## Open questions
-- **What should a step do where the nearest multiple would break a clue?** The ticket on steps rounds
-  every estimate, which would turn an exact 1853 into 1850, or put two items that are at least 2 apart
-  on one date. It doesn't mention rules 1 and 2, so they win, and such an estimate isn't rounded. It
-  could go to a further multiple where there is one, as from 1854 to 1860, but that's a worse estimate.
-- **Does rule 9 go by the estimates before they're rounded?** It's taken to, since a step only rounds
-  what was placed without it. With a step of 10, three unknowns, 1870 and 1878 start 1850, 1850, 1860,
-  from 1846, 1854, 1862. "Not before 1850" holds back that 1846, so they then start 1850, 1860, 1860.
+None.
 
 ## Rules that must always hold
 A *valid dating* gives each item an Int that satisfies every range and gap. A range is *closed* if
@@ -15,7 +9,7 @@ it has both an earliest and a latest date, as an exact date does. That goes by t
 and not by its bounds.
 
 Rules 1 to 9 are about `date` and `date_with_gaps`, which never set anything aside. Rules 10 to 12
-are about `judge` and `judge_with_gaps`, and rules 13 and 14 are about all four. They hold with any
+are about `judge` and `judge_with_gaps`, and rules 13 to 15 are about all four. They hold with any
 step.
 
 1. An exact date is never altered.
@@ -41,9 +35,12 @@ step.
 12. Every conflict that's reported is true of the caller's own clues, and no clues or trusts stop the
     caller's program.
 13. Each estimate is the one that's given without a step, rounded to the nearest multiple of the step,
-    whenever those multiples are a valid dating. Otherwise rules 1 and 2 come first, and still no
-    estimate moves by more than half a step. So a step of 1, which is the default, changes nothing.
+    whenever those multiples are a valid dating. Otherwise the clues come first, as rules 1 and 2 say.
+    An estimate that can't have its nearest multiple doesn't go to a further one, and none moves by
+    more than half a step.
 14. A step changes no bound, verdict, conflict or failure.
+15. A step never moves an estimate that's already a multiple of it. So a step of 1, which is the
+    default, changes nothing.
 
 ## Other rules
 - A date is a whole number in the caller's unit. Fractions need a finer unit.
@@ -84,6 +81,9 @@ step.
   then a conflict between certain ranges. An empty list of trusts is a wrong number, unless there are
   no items.
 - A range that's set aside is never blamed on a rejected one, however near that is.
-- Where two estimates can't both be rounded, the one that's rounded first gets its multiple. Rounding
-  starts at the first enclosed item, or the one that the rest are counted from, and works outward.
+- Where two estimates can't both be rounded, and neither starts round, the one that's rounded first
+  gets its multiple. Rounding starts at the first enclosed item, or the one that the rest are counted
+  from, and works outward. An estimate that starts round has no say in where it starts.
+- With a step, a one-sided clue can change an enclosed item's estimate, by moving an outer estimate
+  onto a multiple or off one.
 - A multiple that doesn't fit in an Int is ruled out like one that breaks a clue. It isn't a failure.

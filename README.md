@@ -145,6 +145,9 @@ With a step, the estimates are placed as above, and then each is rounded to the 
 the step. Multiples are counted from 0, and a tie goes to the earlier one. Neighbors may end up with
 the same estimate. Bounds aren't rounded.
 
+An estimate that's already a multiple stays where it is, and the others are rounded as if it were an
+exact date.
+
 **The clues come first, so an estimate isn't always a multiple.** If its multiple would break a range
 or a gap, it stays where it was, or as near as a rounded neighbor allows. With a step of 10:
 
@@ -153,6 +156,7 @@ or a gap, it stays where it was, or as near as a rounded neighbor allows. With a
 | 1803, unknown, unknown, 1897 | 1803, 1834, 1866, 1897 | 1803, 1830, 1870, 1897 |
 | Between 1851 and 1857 | 1854 | 1854 |
 | Two between 1840 and 1858, at least 4 apart | 1846, 1852 | 1850, 1854 |
+| Two between 1842 and 1854, at least 4 apart | 1846, 1850 | 1846, 1850 |
 
 ## What's proved
 Every call returns or fails. None panics or runs forever, whatever its clues, though one could run out
@@ -175,10 +179,14 @@ A *valid dating* gives each item an Int that satisfies every range and gap. For 
 - A `BadClue` names the first clue that makes no sense, and what's wrong with it.
 - Clues that have a valid dating are never refused, unless a gap's least is negative.
 - Where two or more items have closed ranges, adding, changing or removing one-sided clues changes no
-  enclosed item's estimate, so long as the call succeeds and no enclosed item's bound moves.
+  enclosed item's estimate before it's rounded, so long as the call succeeds and no enclosed item's
+  bound moves.
+- There too, adding or tightening one-sided clues changes no rounded estimate, so long as it changes
+  none before they're rounded, and the rounded ones already keep to the new clues.
 
 Compared with the same call without a step:
 - The bounds, or the failure, are the same.
+- An estimate that's already a multiple doesn't move.
 - Every estimate is rounded to its nearest multiple, whenever those multiples are a valid dating.
 - An estimate is only left off its nearest multiple if moving it there, while the others stay put,
   would break a range or a gap, or go beyond what an Int can hold.

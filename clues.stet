@@ -53,6 +53,12 @@ pub spec fn Range.allows(self, date: Int) -> Bool {
     and (if @latest is some(latest) { date <= latest } else { true })
 }
 
+// The outer range allows every date that this one does.
+pub spec fn Range.is_within(self, outer: Range) -> Bool {
+  (if outer.earliest is some(earliest) { @earliest is some(date) and date >= earliest })
+    and if outer.latest is some(latest) { @latest is some(date) and date <= latest }
+}
+
 pub spec fn Gap.allows(self, size: Int) -> Bool {
   @least <= size and (if @most is some(most) { size <= most } else { true })
 }

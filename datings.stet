@@ -3,6 +3,7 @@
 // A dating here keeps to every gap, and pays for each range that it misses. Its dates may be beyond
 // the ends of Int.
 
+import ./clues { Gap }
 import ./conflicts { furthest, has_furthest, least_total, most_total }
 import ./costs { dawn, dusk }
 import ./trust { priceless }
@@ -171,14 +172,12 @@ proof fn finish(
         set[a] or set[b] or not are_in_conflict(a, b, evidence.items, evidence.gaps)
       }
     } by {
-      gaps_add_up(evidence, dates, a, b)
+      gaps_add_up(evidence.gaps, dates, a, b)
     }
   }
 }
 
-proof fn gaps_add_up(evidence: Evidence, dates: [Int], first: Int, last: Int) {
-  spec gaps = evidence.gaps
-
+pub proof fn gaps_add_up(gaps: [Gap], dates: [Int], first: Int, last: Int) {
   require 0 <= first <= last <= gaps.size < dates.size
   require every i, gap in gaps { gap.allows(dates[i + 1] - dates[i]) }
 
@@ -187,7 +186,7 @@ proof fn gaps_add_up(evidence: Evidence, dates: [Int], first: Int, last: Int) {
     dates[last] - dates[first] <= most_total(gaps[first..last])
   }
 
-  if first < last { gaps_add_up(evidence, dates, first, last - 1) }
+  if first < last { gaps_add_up(gaps, dates, first, last - 1) }
 }
 
 pub proof fn empty_set_is_free(evidence: Evidence, set: [Bool], end: Int) {

@@ -7,12 +7,14 @@ import ./bounds { bounds_of }
 import ./clues { Gap, Range, are_outermost_closed, is_valid, satisfies }
 import ./conflicts { Conflict, least_total, most_total }
 import ./estimates { core_of, estimate }
-import ./rounding { Step, is_rounding, multiple_for, multiple_is_taken, roundings_agree }
+import ./rounding {
+  Step, limits_change_no_rounding, multiple_for, only_clues_stop_rounding, round_dating,
+}
 import ./trust { Trust, trusts_or_default }
 import ./undated { Dated, date_with_gaps, judge_with_gaps }
 import ./verdicts { kept_ranges, verdicts_of }
 import ./ways { Evidence }
-import ./windows { is_dating, tighten }
+import ./windows { tighten }
 
 // Each way to write a range allows the dates that its name says.
 pub proof fn ranges_mean_what_they_say(a: Int, b: Int, date: Int) {
@@ -68,27 +70,27 @@ pub proof fn named_clues_cannot_all_hold(
   }
 }
 
-// The items from the first closed range to the last keep their estimates, whatever one-sided clues
-// are added, changed or removed, so long as those items' bounds stay the same.
+// Before they're rounded, the items from the first closed range to the last keep their estimates,
+// whatever one-sided clues are added, changed or removed, so long as those items' bounds stay the
+// same.
 pub proof fn enclosed_estimates_go_by_bounds(
   items: [Range],
   others: [Range],
   gaps: [Gap],
-  step: Step,
   first: Int,
   last: Int,
 ) {
   require are_outermost_closed(first, last, items), are_outermost_closed(first, last, others)
 
-  claim if date_with_gaps(items, gaps, step) returns a
-      and date_with_gaps(others, gaps, step) returns b
+  claim if date_with_gaps(items, gaps) returns a
+      and date_with_gaps(others, gaps) returns b
       and have_same_bounds(a, b, first, last) {
     every i in first..last + 1 { a[i].estimate == b[i].estimate }
   }
 
   // An enclosed item is limited on both sides, so its bounds are its window.
-  if date_with_gaps(items, gaps, step) returns a
-      and date_with_gaps(others, gaps, step) returns b
+  if date_with_gaps(items, gaps) returns a
+      and date_with_gaps(others, gaps) returns b
       and have_same_bounds(a, b, first, last) {
     (ours, theirs) = (tighten(items, gaps), tighten(others, gaps))
     prove every i in first..last + 1 {
@@ -100,28 +102,52 @@ pub proof fn enclosed_estimates_go_by_bounds(
     }
 
     prove ours[first..last + 1] == theirs[first..last + 1]
-
-    // So they're the same before they're rounded, and the rounding starts with them.
     our_dates = estimate(items, gaps, ours, bounds_of(ours, items, gaps))
     their_dates = estimate(others, gaps, theirs, bounds_of(theirs, others, gaps))
     prove our_dates[first..last + 1] == their_dates[first..last + 1]
-    prove core_of(items).0 == first and core_of(others).0 == first
-    prove is_rounding(estimates_in(a), our_dates, step, first, ours, gaps)
-    prove is_rounding(estimates_in(b), their_dates, step, first, theirs, gaps)
-    prove every i in first..last + 1 { a[i].estimate == b[i].estimate } by {
-      roundings_agree(
-        i,
-        estimates_in(a),
-        our_dates,
-        ours,
-        estimates_in(b),
-        their_dates,
-        theirs,
-        step,
-        first,
-        gaps,
-      )
-    }
+    prove estimates_in(a) == our_dates
+    prove estimates_in(b) == their_dates
+  }
+}
+
+// Where two ranges are closed, tighter one-sided clues that change no estimate before it's rounded
+// change none after, so long as the rounded estimates already keep to them.
+pub proof fn kept_limits_change_no_rounding(
+  items: [Range],
+  limited: [Range],
+  gaps: [Gap],
+  step: Step,
+  first: Int,
+  last: Int,
+) {
+  require are_outermost_closed(first, last, items), are_outermost_closed(first, last, limited)
+  require limited.size == items.size, every i, item in items { limited[i].is_within(item) }
+
+  claim if date_with_gaps(items, gaps) returns plain
+      and date_with_gaps(limited, gaps) returns limited_plain
+      and estimates_in(plain) == estimates_in(limited_plain)
+      and date_with_gaps(items, gaps, step) returns a
+      and date_with_gaps(limited, gaps, step) returns b
+      and satisfies(estimates_in(a), limited, gaps) {
+    every i, item in a { item.estimate == b[i].estimate }
+  }
+
+  if date_with_gaps(items, gaps) returns plain
+      and date_with_gaps(limited, gaps) returns limited_plain
+      and estimates_in(plain) == estimates_in(limited_plain)
+      and date_with_gaps(items, gaps, step) returns a
+      and date_with_gaps(limited, gaps, step) returns b
+      and satisfies(estimates_in(a), limited, gaps) {
+    (ours, theirs) = (tighten(items, gaps), tighten(limited, gaps))
+    dates = estimate(items, gaps, ours, bounds_of(ours, items, gaps))
+    their_dates = estimate(limited, gaps, theirs, bounds_of(theirs, limited, gaps))
+    prove estimates_in(plain) == dates
+    prove estimates_in(limited_plain) == their_dates
+    prove their_dates == dates
+    prove core_of(items).0 == first and core_of(limited).0 == first
+    prove estimates_in(a) == round_dating(dates, step, first, items, gaps)
+    prove estimates_in(b) == round_dating(dates, step, first, limited, gaps)
+    limits_change_no_rounding(dates, step, first, items, limited, gaps)
   }
 }
 
@@ -219,13 +245,9 @@ pub proof fn step_rounds_estimates(items: [Range], gaps: [Gap], step: Step) {
     dates = estimate(items, gaps, windows, bounds_of(windows, items, gaps))
     start = core_of(items).0
     prove estimates_in(plain) == dates
-    prove is_rounding(estimates_in(dated), dates, step, start, windows, gaps)
-    if is_valid(plain.map(item => multiple_for(item.estimate, step)), items, gaps)
-        and items.size > 0 {
-      prove is_dating(dates.map(date => multiple_for(date, step)), windows, gaps)
-      prove every i, item in dated { item.estimate == multiple_for(plain[i].estimate, step) } by {
-        multiple_is_taken(i, estimates_in(dated), dates, step, start, windows, gaps)
-      }
-    }
+    prove estimates_in(dated) == round_dating(dates, step, start, items, gaps)
+    prove plain.map(item => multiple_for(item.estimate, step))
+      == dates.map(date => multiple_for(date, step))
+    if items.size > 0 { only_clues_stop_rounding(dates, step, start, items, gaps) }
   }
 }

@@ -4,32 +4,35 @@ must not panic
 
 part proofs/rounding
 
-import ./clues { Gap }
-import ./windows { Window, are_linked, is_dating }
+import ./clues { Gap, Range, is_valid, is_well_formed }
+import ./conflicts { has_no_clash_before, miss }
+import ./datings { gaps_add_up }
+import ./windows { Window, are_tight, is_dating, lies_within, tighten }
 
 // Estimates are rounded to multiples of this, which is in the same unit as the dates.
 pub type Step = Int where it >= 1
 
-// Works outward from the item at start, so that no item is moved by one that's further out. The
+// Works outward from the item at start, and never moves a date that's already a multiple. The
 // windows are tight, so whatever date one item gets, there's always one left for the next.
 pub fn round_dating(
   dates: [Int],
   step: Step,
   start: Size,
-  windows: [Window],
+  items: [Range],
   gaps: [Gap],
 ) -> List<Int> {
-  proved require dates.is_empty() or (is_dating(dates, windows, gaps) and start < dates.size)
-  proved require dates.is_empty()
-    or every i, gap in gaps { are_linked(windows[i], gap, windows[i + 1]) }
+  proved require is_well_formed(items, gaps) and is_valid(dates, items, gaps)
+  proved require dates.is_empty() or start < dates.size
 
-  claim is_rounding(result, dates, step, start, windows, gaps)
-  claim dates.is_empty() or is_dating(result, windows, gaps)
+  claim is_rounding(result, dates, step, start, pinned_windows(dates, step, items, gaps), gaps)
+  claim is_valid(result, items, gaps)
   claim every i, date in dates { 2 * (result[i] - date).abs() <= step }
+  claim keeps_multiples(result, dates, step)
 
   var rounded = copy dates
   if step == 1 or dates.is_empty() { return rounded }
 
+  windows = pinned_windows(dates, step, items, gaps)
   rounded[start] = round_within(windows[start], dates[start], step)
   for at in start..gaps.size {
     invariant every i in start..at + 1 {
@@ -54,6 +57,29 @@ pub fn round_dating(
   rounded
 }
 
+// The dates that each item can have, if those that are already multiples count as exact.
+fn pinned_windows(dates: [Int], step: Step, items: [Range], gaps: [Gap]) -> List<Window> {
+  proved require is_well_formed(items, gaps) and is_valid(dates, items, gaps)
+
+  claim are_tight(result, items, gaps) and lies_within(dates, result)
+  claim every i, date in dates {
+    if date.floor_mod(step) == 0 { result[i].low == date and result[i].high == date }
+  }
+
+  claim every others: List<Int> {
+    if is_valid(others, items, gaps) and keeps_multiples(others, dates, step) {
+      lies_within(others, result)
+    }
+  }
+
+  pinned = List.filled_by(items.size, at => {
+    if dates[at].floor_mod(step) == 0 { Range.exactly(dates[at]) } else { items[at] }
+  })
+
+  proof dating_leaves_no_conflict(dates, pinned, gaps)
+  tighten(pinned, gaps) catch _ { panic("the dates are still a valid dating") }
+}
+
 // If the nearest multiple isn't allowed, the date moves only as far as it has to.
 fn round_within(allowed: Window, date: Int, step: Step) -> Int {
   multiple = nearest_multiple(date, step)
@@ -72,11 +98,19 @@ fn nearest_multiple(date: Int, step: Step) -> i128 {
 // The multiple of the step that's nearest to the date, or the earlier one on a tie.
 pub spec fn multiple_for(date: Int, step: Step) -> Int {
   claim result.floor_mod(step) == 0 and -step < 2 * (date - result) <= step
+  claim if date.floor_mod(step) == 0 { result == date }
 
   (date + (step - 1) / 2).floor_div(step) * step
 }
 
-pub spec fn is_rounding(
+// Each of the dates that's a multiple of the step is the same in the others.
+spec fn keeps_multiples(others: [Int], dates: [Int], step: Step) -> Bool {
+  others.size == dates.size and every i, date in dates {
+    if date.floor_mod(step) == 0 { others[i] == date }
+  }
+}
+
+spec fn is_rounding(
   rounded: [Int],
   dates: [Int],
   step: Step,

@@ -44,7 +44,8 @@ pub data Judged {
 }
 
 // Dates items whose gaps all have the same limits. By default they're only known to be in order.
-// Each estimate is rounded to the nearest multiple of the step, unless that would break a clue.
+// Each estimate is rounded to the nearest multiple of the step, unless that would break a clue or
+// move an estimate that's already a multiple.
 pub fn date(items: [Range], gap: Gap = Gap {}, step: Step = 1) -> List<Dated>
     fails BadClue | Conflict | OutOfRange {
   spec gaps = range_list(1, items.size).map(_ => gap)
@@ -134,7 +135,7 @@ pub fn date_with_gaps(items: [Range], gaps: [Gap], step: Step = 1) -> List<Dated
   proof sides_are_possible(windows, items, gaps)
   bounds = bounds_of(windows, items, gaps)
   unrounded = estimate(items, gaps, windows, bounds)
-  estimates = round_dating(unrounded, step, core_of(items).0, windows, gaps)
+  estimates = round_dating(unrounded, step, core_of(items).0, items, gaps)
   List.filled_by(items.size, at => Dated {
     earliest: bounds[at].earliest,
     latest: bounds[at].latest,

@@ -126,6 +126,13 @@ test "a limit that holds back an estimate counts, even if its multiple would hav
   expect estimates([Range.not_before(1850)] + rest, 10) == [1850, 1860, 1860, 1870, 1878]
 }
 
+test "a limit that moves an outer estimate off a multiple can let an enclosed one be rounded" {
+  (enclosed, gap) = ([on(1846), Range.between(1846, 1850)], Gap { least: 1 })
+  expect estimates(enclosed + [unknown], each(1, 10), gap) == [1846, 1848, 1850]
+  expect estimates(enclosed + [Range.not_before(1855)], 1, gap) == [1846, 1848, 1855]
+  expect estimates(enclosed + [Range.not_before(1855)], 10, gap) == [1846, 1850, 1855]
+}
+
 test "an estimate stays as it is if its multiple doesn't fit in an Int" {
   (bottom, top) = (Int.min_value(), Int.max_value())
   expect estimates([Range.not_before(top - 1)], 10) == [top - 1]
