@@ -1,6 +1,7 @@
 // Judges long boxes in which few ranges are really in doubt. Each has to take about as long as it
 // does once its conflicts are gone.
 
+import random { Rng }
 import tasks
 import undated { Gap, Judged, Range, Trust, Verdict }
 
@@ -15,12 +16,20 @@ data Doubt { at: Int, verdict: Verdict, rival: Int, estimate: Int }
 // The agreed ranges are the items before any were misread.
 data Letters { agreed: List<Range>, items: List<Range>, gaps: List<Gap>, trusts: List<Trust> }
 
+type GapKind = open | limited | exact | mixed
+type TrustKind = alike | doubtful_are_high | mixed
+
 data TooSlow { name: Text }
 data WrongAnswer { name: Text }
 
 fn main() {
   judge_trusted_pair(Gap {})
   judge_trusted_pair(Gap { most: 30 })
+
+  var rng = random.new(1)
+  for gaps in GapKind.all {
+    for trusts in TrustKind.all { judge_drawn(edit rng, gaps, trusts) }
+  }
 }
 
 fn exact_dates(apart: Int, gap: Gap) -> Letters {
@@ -47,6 +56,62 @@ fn judge_trusted_pair(gap: Gap) {
   expect_doubts("an uneven pair", box, [
     Doubt { at: 50_000, verdict: :rejected, rival: 49_999, estimate: 500_005 },
   ])
+}
+
+// A few hundred items have exact dates that are off by up to this much, so they conflict with each
+// other. Every other range leaves that much room around its true date, so it conflicts with none.
+const room = 1_000_000
+
+fn judge_drawn(edit rng: Rng, gap_kind: GapKind, trust_kind: TrustKind) {
+  var box = Letters { agreed: [], items: [], gaps: [], trusts: [] }
+  var expected = List<Verdict?>(), date = 0
+  for at in 0..count {
+    if at > 0 {
+      size = rng.below(20)
+      box.gaps.push(draw_gap(edit rng, size, gap_kind))
+      date += size
+    }
+
+    is_doubtful = rng.below(300) == 0
+    agreed = if is_doubtful { Range.exactly(date) } else { draw_roomy_range(edit rng, date) }
+    box.agreed.push(agreed)
+    box.items.push(
+      if is_doubtful { Range.exactly(date + rng.between(-room, room)) } else { agreed }
+    )
+    box.trusts.push(draw_trust(edit rng, is_doubtful, trust_kind))
+    expected.push(if is_doubtful { none } else { Verdict.kept })
+  }
+
+  name = "{gap_kind.name} gaps and {trust_kind.name} trusts"
+  for at, item in judge_in_time(name, box) {
+    if expected[at] is some(verdict) and item.verdict != verdict { fail WrongAnswer { name } }
+  }
+}
+
+fn draw_gap(edit rng: Rng, size: Int, kind: GapKind) -> Gap {
+  limited = Gap { least: rng.between(0, size), most: size + rng.below(20) }
+  exact = Gap { least: size, most: size }
+  match kind {
+    :open => Gap {}
+    :limited => limited
+    :exact => exact
+    :mixed => [Gap {}, limited, exact][rng.below(3)]
+  }
+}
+
+fn draw_roomy_range(edit rng: Rng, date: Int) -> Range {
+  Range {
+    earliest: if rng.chance(0.9) { date - room - rng.below(100) } else { none },
+    latest: if rng.chance(0.9) { date + room + rng.below(100) } else { none },
+  }
+}
+
+fn draw_trust(edit rng: Rng, is_doubtful: Bool, kind: TrustKind) -> Trust {
+  match kind {
+    :alike => :level(1)
+    :doubtful_are_high => :level(if is_doubtful { Int.max_value() - rng.below(9) } else { 1 })
+    :mixed => if is_doubtful or rng.chance(0.99) { :level(1 << rng.below(63)) } else { :certain }
+  }
 }
 
 // The limit goes by the same box with no conflict, so that it suits any machine.
