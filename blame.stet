@@ -2,10 +2,9 @@
 
 must not panic
 
-part proofs/blame
-
 import ./clues { Gap, Range, is_well_formed }
-import ./conflicts { Conflict, least_total, most_total }
+import ./conflicts { Conflict }
+import ./rivals { Total, are_totals, is_as_near, nearest_rivals, running_totals, totals_subtract }
 import ./ways { Verdict, are_in_conflict }
 
 // Returns a conflict for each item, or none where it's kept.
@@ -16,83 +15,15 @@ pub fn blame(items: [Range], gaps: [Gap], verdicts: [Verdict]) -> List<Conflict?
   claim result.size == items.size
   claim every i, conflict in result { is_reason(conflict, i, verdicts, items, gaps) }
 
+  if verdicts.all(verdict => verdict is :kept) { return List.filled(items.size, none) }
+  kept = nearest_rivals(verdicts.map(verdict => verdict is :kept), items, gaps)
+  disputed = nearest_rivals(verdicts.map(verdict => verdict is :disputed), items, gaps)
   totals = running_totals(gaps)
-  kept = ranges_judged(:kept, items, verdicts)
-  disputed = ranges_judged(:disputed, items, verdicts)
   List.filled_by(items.size, at => {
     if verdicts[at] is :kept { return none }
-    nearest_conflict(at, kept, items, gaps, totals)
-      else nearest_conflict(at, disputed, items, gaps, totals)
+    rival = try (kept[at] else disputed[at])
+    conflict_between(min(at, rival), max(at, rival), items, gaps, totals)
   })
-}
-
-// What the gaps before an item add up to, and how many of them have no most.
-type Total { least: i128 = 0, most: i128 = 0, open_gaps: Int = 0 }
-
-fn running_totals(gaps: [Gap]) -> List<Total> {
-  proved require every gap in gaps { gap.makes_sense() }
-  claim are_totals(result, gaps)
-
-  var totals: List<Total> = [Total {}]
-  for at, gap in gaps {
-    invariant totals.size == at + 1 and every i, total in totals { total.is_of(gaps[..i]) }
-
-    total = totals[at]
-    totals.push(Total {
-      least: total.least + gap.least,
-      most: total.most + (gap.most else 0),
-      open_gaps: total.open_gaps + if gap.most is none { 1 } else { 0 },
-    })
-  }
-
-  totals
-}
-
-// The positions of the known ranges that have this verdict, in order.
-fn ranges_judged(verdict: Verdict, items: [Range], verdicts: [Verdict]) -> List<Size> {
-  proved require verdicts.size == items.size
-
-  claim every j in 0..result.size {
-    every i in 0..j { result[i] < result[j] }
-  }
-
-  claim every at in result { at < items.size and verdicts[at] == verdict }
-  claim every at, item in items {
-    if item.is_known() and verdicts[at] == verdict { result.has(at) }
-  }
-
-  var found = List<Size>()
-  for at, item in items {
-    if item.is_known() and verdicts[at] == verdict { found.push(at) }
-  }
-
-  found
-}
-
-// The others are in order, so a tie goes to the earlier.
-fn nearest_conflict(
-  at: Size,
-  others: [Size],
-  items: [Range],
-  gaps: [Gap],
-  totals: [Total],
-) -> Conflict? {
-  proved require is_well_formed(items, gaps) and are_totals(totals, gaps)
-  proved require at < items.size and every other in others { other < items.size }
-  proved require every j in 0..others.size {
-    every i in 0..j { others[i] < others[j] }
-  }
-
-  claim is_nearest_of(others, result, at, items, gaps)
-
-  var nearest: Conflict? = none
-  for other in others {
-    (first, last) = (min(at, other), max(at, other))
-    if nearest is some(found) and found.last - found.first <= last - first { break }
-    if conflict_between(first, last, items, gaps, totals) is some(conflict) { nearest = conflict }
-  }
-
-  nearest
 }
 
 fn conflict_between(
@@ -167,10 +98,4 @@ spec fn is_conflict_of(at: Int, conflict: Conflict, items: [Range], gaps: [Gap])
 
 spec fn other_item(conflict: Conflict, at: Int) -> Int {
   if conflict.first == at { conflict.last } else { conflict.first }
-}
-
-// A tie goes to the earlier item.
-spec fn is_as_near(named: Int, other: Int, at: Int) -> Bool {
-  (ours, theirs) = (max(named - at, at - named), max(other - at, at - other))
-  ours < theirs or (ours == theirs and named <= other)
 }
