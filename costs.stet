@@ -18,14 +18,16 @@ pub const max_cost: i128 = 1 << 120
 // The dates from low to high, which all cost the same.
 pub data Piece { low: i128, high: i128, cost: i128 }
 
-// The costs of an item that comes from least to most later. Each date takes the cheapest that leads
-// to it.
-pub fn carry(pieces: [Piece], least: i128, most: i128) -> List<Piece> {
-  proved require are_in_order(pieces) and 0 <= least <= most <= eternity
+// The way to a later item, which comes from least to most later, at a date from low to high.
+pub data Passage { least: i128 = 0, most: i128 = 0, low: i128 = dawn, high: i128 = dusk }
+
+// The costs of the item at the end of the passage. Each date takes the cheapest that leads to it.
+pub fn carry(pieces: [Piece], passage: Passage) -> List<Piece> {
+  proved require are_in_order(pieces) and passage.makes_sense()
 
   claim are_in_order(result)
   claim every date: i128, cost: i128 {
-    offers(result, date, cost) == leads_to(pieces, least, most, date, cost)
+    offers(result, date, cost) == leads_to(pieces, passage, date, cost)
   }
 
   var carried = List<Piece>()
@@ -34,14 +36,23 @@ pub fn carry(pieces: [Piece], least: i128, most: i128) -> List<Piece> {
     invariant if at == 0 {
       carried.is_empty()
     } else {
-      rise_from(carried, pieces[at - 1].low + least) and end_by(carried, pieces[at - 1].high + most)
+      rise_from(carried, max(pieces[at - 1].low + passage.least, passage.low))
+        and end_by(carried, min(pieces[at - 1].high + passage.most, passage.high))
     }
 
-    wider = Piece { low: piece.low + least, high: min(piece.high + most, dusk), cost: piece.cost }
-    if wider.low <= dusk { overlay(edit carried, wider) }
+    if piece.through(passage) is some(wider) { overlay(edit carried, wider) }
   }
 
   carried
+}
+
+// The dates that the piece leads to, if there are any.
+pub fn Piece.through(self, passage: Passage) -> Piece? {
+  proved require @makes_sense() and passage.makes_sense()
+
+  low = max(@low + passage.least, passage.low)
+  high = min(@high + passage.most, passage.high)
+  if low <= high { Piece { low, high, cost: @cost } } else { none }
 }
 
 // Adds a piece that ends no sooner than the others, and leaves the cheaper wherever it overlaps
@@ -152,11 +163,15 @@ pub spec fn Piece.offers(self, date: Int, cost: Int) -> Bool {
   @low <= date <= @high and @cost <= cost
 }
 
-// Whether some date that's from least to most before this one can.
-pub spec fn leads_to(pieces: [Piece], least: Int, most: Int, date: Int, cost: Int) -> Bool {
-  date <= dusk and any piece in pieces {
-    piece.low + least <= date <= piece.high + most and piece.cost <= cost
+// Whether some date from which the passage leads to this one can.
+pub spec fn leads_to(pieces: [Piece], passage: Passage, date: Int, cost: Int) -> Bool {
+  passage.low <= date <= passage.high and any piece in pieces {
+    piece.low + passage.least <= date <= piece.high + passage.most and piece.cost <= cost
   }
+}
+
+pub spec fn Passage.makes_sense(self) -> Bool {
+  0 <= @least <= @most <= eternity and dawn <= @low <= dusk and dawn <= @high <= dusk
 }
 
 pub spec fn is_affordable(

@@ -16,7 +16,8 @@ test "the pieces agree with a cost for each date" (steps: [Step; 6], budget: Bud
   var pieces: List<Piece> = [Piece { low: origin, high: origin + 20, cost: 0 }]
   for count, step in steps[..] {
     (high, most) = (step.low + step.longer, step.least + step.slack)
-    pieces = carry(charge(pieces, step.low, high, step.price, budget), step.least, most)
+    pieces =
+      carry(charge(pieces, step.low, high, step.price, budget), Passage { least: step.least, most })
     for at, edit entry in table {
       if entry is some(cost) and not (step.low <= origin + at <= high) {
         entry = if cost + step.price <= budget { cost + step.price } else { none }
@@ -40,6 +41,15 @@ test "pieces of the same cost are joined when the dearer dates between them are 
     Piece { low: 1, high: 1, cost: 2 },
     Piece { low: 2, high: 2, cost: 1 },
   ]
-  expect carry(pieces, 0, 2) == [Piece { low: 0, high: 4, cost: 1 }]
-  expect carry(pieces, 5, eternity) == [Piece { low: 5, high: dusk, cost: 1 }]
+  expect carry(pieces, Passage { most: 2 }) == [Piece { low: 0, high: 4, cost: 1 }]
+  expect carry(pieces, Passage { least: 5, most: eternity })
+    == [Piece { low: 5, high: dusk, cost: 1 }]
+}
+
+test "only the dates at which a passage may end are left" {
+  pieces = [Piece { low: 0, high: 4, cost: 1 }, Piece { low: 5, high: 9, cost: 2 }]
+  expect carry(pieces, Passage { most: 2, low: 6, high: 8 })
+    == [Piece { low: 6, high: 6, cost: 1 }, Piece { low: 7, high: 8, cost: 2 }]
+  expect carry(pieces, Passage { most: 2, low: 7 }) == [Piece { low: 7, high: 11, cost: 2 }]
+  expect carry(pieces, Passage { most: 2, low: 12 }).is_empty()
 }

@@ -8,8 +8,10 @@ must not panic
 
 part proofs/sweeps
 
-import ./clues { Range }
-import ./costs { Piece, are_in_order, carry, charge, dawn, dusk, eternity, leads_to, offers }
+import ./clues { Gap, Range }
+import ./costs {
+  Passage, Piece, are_in_order, carry, charge, dawn, dusk, eternity, leads_to, offers,
+}
 import ./datings {
   can_leave, can_reach, cost_is_limited, datings_give_ways_out, has_dating, has_way_out,
   more_reaches_too, toll, ways_out_give_datings,
@@ -35,33 +37,60 @@ pub fn Sweep.moved_to(take self, end: Size, evidence: Evidence, budget: i128) ->
   proved require @is_right(evidence, budget) and @at <= end < evidence.items.size
   claim result.at == end and result.is_right(evidence, budget)
 
-  // The gaps are added up as far as the next range, so an undated item takes no pass over the
-  // pieces.
-  var pieces = @pieces, least: i128 = 0, most: i128 = 0
+  // The gaps and the certain ranges are gathered up as far as the next range that has a price, so
+  // the items on the way take no pass over the pieces.
+  var pieces = @pieces, passage = Passage {}
   for at in @at..end {
-    invariant are_in_order(pieces)
-      and 0 <= least <= most <= eternity
-      and least <= at * Int.max_value()
-    invariant arrive(pieces, least, most, at, evidence, budget)
+    invariant are_in_order(pieces) and is_pending(passage, pieces, at)
+    invariant arrive(pieces, passage, at, evidence, budget)
 
-    if evidence.items[at].is_known() {
-      pieces = pay_for(at, carry(pieces, least, most), evidence, budget)
-      least = 0
-      most = 0
+    item = evidence.items[at]
+    if evidence.trusts[at] is :certain {
+      passage.low = max(passage.low, low_of(item))
+      passage.high = min(passage.high, high_of(item))
+
+      // The next gap could widen a piece back into the passage, so one that's cut off has to go
+      // now.
+      if cuts_off_a_piece(passage, pieces) {
+        pieces = carry(pieces, passage)
+        passage = Passage {}
+      }
+    } else if item.is_known() {
+      pieces = pay_for(at, carry(pieces, passage), evidence, budget)
+      passage = Passage {}
     }
 
-    gap = evidence.gaps[at]
-    proof gap_is_crossed(pieces, least, most, at, evidence, budget)
-    least += gap.least
-    most = if gap.most is some(size) { min(most + size, eternity) } else { eternity }
+    proof gap_is_crossed(pieces, passage, at, evidence, budget)
+    passage = across(evidence.gaps[at], passage)
   }
 
-  Sweep { at: end, pieces: carry(pieces, least, most) }
+  Sweep { at: end, pieces: carry(pieces, passage) }
+}
+
+// The pieces are in order, so the outermost are the first to go.
+fn cuts_off_a_piece(passage: Passage, pieces: [Piece]) -> Bool {
+  proved require are_in_order(pieces) and passage.makes_sense()
+  claim result or all_arrive(pieces, passage)
+
+  if pieces.is_empty() { return false }
+  pieces[0].through(passage) is none or pieces[pieces.size - 1].through(passage) is none
+}
+
+fn across(gap: Gap, passage: Passage) -> Passage {
+  proved require gap.makes_sense() and passage.makes_sense()
+
+  most = if gap.most is some(size) { i128(size) } else { eternity }
+  Passage {
+    least: passage.least + gap.least,
+    most: min(passage.most + most, eternity),
+    low: passage.low + gap.least,
+    high: min(passage.high + most, dusk),
+  }
 }
 
 fn pay_for(at: Size, pieces: [Piece], evidence: Evidence, budget: i128) -> List<Piece> {
   proved require Sweep { at, pieces }.is_right(evidence, budget) and evidence.items[at].is_known()
-  claim are_in_order(result) and depart(result, 0, 0, at, evidence, budget)
+  claim are_in_order(result) and depart(result, Passage {}, at, evidence, budget)
 
   item = evidence.items[at]
   charge(pieces, low_of(item), high_of(item), evidence.trusts[at].price(), budget)

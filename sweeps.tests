@@ -24,6 +24,12 @@ test "gaps add up across undated items" {
   expect cost([0, none, each(3, 7)], gap, [one; 3]) == 1
 }
 
+test "a date that a certain range rules out stays out, however wide the next gap is" {
+  items = [Range.exactly(0), Range.between(5, 9), Range.exactly(7)]
+  trusts = [Trust.level(3), :certain, one]
+  expect cheapest_cost(Evidence { items, gaps: [Gap { most: 0 }, Gap {}], trusts }) == 3
+}
+
 test "a cost may be more than an Int holds" {
   expect cost([4, 3, 2, 1], Gap {}, [Trust.level(Int.max_value()); 4]) == i128(Int.max_value()) * 3
 }

@@ -101,7 +101,7 @@ fn weigh(evidence: Evidence) -> List<Verdict> {
       verdict == if i >= at { evidence.verdict(i) } else { :kept }
     }
 
-    if not evidence.items[at].is_known() { continue }
+    if not evidence.items[at].is_known() or evidence.trusts[at] is :certain { continue }
     before = rewind(edit saved, at, evidence, cheapest)
     after = after.moved_to(count - 1 - at, mirrored, cheapest)
     proof mirrored_sweep_leaves(after, evidence, mirrored, cheapest)
