@@ -45,7 +45,7 @@ pub fn Sweep.moved_to(take self, end: Size, evidence: Evidence, budget: i128) ->
     invariant arrive(pieces, passage, at, evidence, budget)
 
     item = evidence.items[at]
-    if evidence.trusts[at] is :certain {
+    if item.is_known() and evidence.trusts[at] is :certain {
       passage.low = max(passage.low, low_of(item))
       passage.high = min(passage.high, high_of(item))
 

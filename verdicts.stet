@@ -13,6 +13,7 @@ import ./datings {
   has_dating, toll, ways_out_give_datings,
 }
 import ./sweeps { Sweep, cheapest_cost, high_of, low_of }
+import ./triage { trusting_changes_no_verdict, trusts_for_weighing }
 import ./trust { priceless }
 import ./ways { Evidence, Verdict, are_in_conflict }
 
@@ -48,8 +49,10 @@ pub fn verdicts_of(evidence: Evidence) -> List<Verdict> fails Conflict {
   }
 
   check_for_conflicts(certain_ranges(evidence), evidence.gaps)
-  proof all_the_rest_is_a_way_out(evidence)
-  weigh(evidence)
+  firmer = Evidence { ..evidence, trusts: trusts_for_weighing(evidence) }
+  proof trusting_changes_no_verdict(firmer, evidence)
+  proof all_the_rest_is_a_way_out(firmer)
+  weigh(firmer)
 }
 
 // The ranges, with those that aren't certain made unknown.

@@ -25,6 +25,7 @@ data WrongAnswer { name: Text }
 fn main() {
   judge_trusted_pair(Gap {})
   judge_trusted_pair(Gap { most: 30 })
+  judge_pairs_between_certain_dates()
 
   var rng = random.new(1)
   for gaps in GapKind.all {
@@ -56,6 +57,20 @@ fn judge_trusted_pair(gap: Gap) {
   expect_doubts("an uneven pair", box, [
     Doubt { at: 50_000, verdict: :rejected, rival: 49_999, estimate: 500_005 },
   ])
+}
+
+// Two thirds of the ranges are in doubt, but each certain date cuts off all the doubts before it.
+fn judge_pairs_between_certain_dates() {
+  var box = exact_dates(10, Gap {})
+  var expected = List<Doubt>()
+  for at in 1..count by 3 {
+    box.trusts[at - 1] = :certain
+    box.swap_trusted(at)
+    expected.push(Doubt { at, verdict: :disputed, rival: at + 1, estimate: 10 * at })
+    expected.push(Doubt { at: at + 1, verdict: :disputed, rival: at, estimate: 10 * (at + 1) })
+  }
+
+  expect_doubts("pairs between certain dates", box, expected)
 }
 
 // A few hundred items have exact dates that are off by up to this much, so they conflict with each

@@ -1,0 +1,22 @@
+// Settles the ranges whose verdicts are plain, since weighing a range can take a pass over all the
+// others.
+
+must not panic
+
+part proofs/triage
+
+import ./rivals { nearest_rivals }
+import ./trust { Trust }
+import ./ways { Evidence, are_in_conflict }
+
+// A range that conflicts with no other is in no cheapest way out, so it may as well be certain.
+// Leaving it out would give the same verdicts, but it rules out dates, which keeps a sweep short.
+pub fn trusts_for_weighing(evidence: Evidence) -> List<Trust> {
+  proved require evidence.makes_sense()
+
+  claim trusts_the_unopposed(Evidence { ..evidence, trusts: result }, evidence)
+
+  count = evidence.items.size
+  rivals = nearest_rivals(List.filled(count, true), evidence.items, evidence.gaps)
+  List.filled_by(count, at => if rivals[at] is none { :certain } else { evidence.trusts[at] })
+}
