@@ -25,6 +25,8 @@ data WrongAnswer { name: Text }
 fn main() {
   judge_trusted_pair(Gap {})
   judge_trusted_pair(Gap { most: 30 })
+  judge_wrong_certain_date(60_000)
+  judge_wrong_certain_date(99_999)
   judge_pairs_between_certain_dates()
 
   var rng = random.new(1)
@@ -57,6 +59,27 @@ fn judge_trusted_pair(gap: Gap) {
   expect_doubts("an uneven pair", box, [
     Doubt { at: 50_000, verdict: :rejected, rival: 49_999, estimate: 500_005 },
   ])
+}
+
+fn judge_wrong_certain_date(misread: Int) {
+  var box = exact_dates(1, Gap {})
+  box.items[50_000] = Range.exactly(misread)
+  box.trusts[50_000] = :certain
+  rejected = List.filled_by(misread - 50_001, i => Doubt {
+    at: 50_001 + i,
+    verdict: :rejected,
+    rival: 50_000,
+    estimate: misread,
+  })
+
+  expect_doubts("a wrong certain date", box, rejected)
+
+  box.swap_trusted(10)
+  disputed = [
+    Doubt { at: 10, verdict: :disputed, rival: 11, estimate: 10 },
+    Doubt { at: 11, verdict: :disputed, rival: 10, estimate: 11 },
+  ]
+  expect_doubts("a wrong certain date and a trusted pair", box, disputed + rejected)
 }
 
 // Two thirds of the ranges are in doubt, but each certain date cuts off all the doubts before it.
