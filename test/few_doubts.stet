@@ -121,6 +121,23 @@ fn judge_drawn(edit rng: Rng, gap_kind: GapKind, trust_kind: TrustKind) {
   }
 
   name = "{gap_kind.name} gaps and {trust_kind.name} trusts"
+  expect_verdicts(name, box, expected)
+
+  // A third of the ranges are then put on the wrong side of a certain one, so they have to go.
+  middle = count / 2
+  box.items[middle] = Range.between(-room, date + room)
+  box.trusts[middle] = :certain
+  for at in 0..count {
+    if box.trusts[at] is :certain or rng.below(3) > 0 { continue }
+    beyond = room + 1 + rng.below(room)
+    box.items[at] = Range.exactly(if at < middle { date + beyond } else { -beyond })
+    expected[at] = :rejected
+  }
+
+  expect_verdicts("{name}, against a certain range", box, expected)
+}
+
+fn expect_verdicts(name: Str, box: Letters, expected: [Verdict?]) {
   for at, item in judge_in_time(name, box) {
     if expected[at] is some(verdict) and item.verdict != verdict { fail WrongAnswer { name } }
   }
