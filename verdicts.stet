@@ -13,7 +13,9 @@ import ./datings {
   has_dating, toll, ways_out_give_datings,
 }
 import ./sweeps { Sweep, cheapest_cost, high_of, low_of }
-import ./triage { trusting_changes_no_verdict, trusts_for_weighing }
+import ./triage {
+  overruled_ranges, overruled_ranges_are_rejected, trusting_changes_no_verdict, trusts_for_weighing,
+}
 import ./trust { priceless }
 import ./ways { Evidence, Verdict, are_in_conflict }
 
@@ -49,10 +51,16 @@ pub fn verdicts_of(evidence: Evidence) -> List<Verdict> fails Conflict {
   }
 
   check_for_conflicts(certain_ranges(evidence), evidence.gaps)
-  firmer = Evidence { ..evidence, trusts: trusts_for_weighing(evidence) }
-  proof trusting_changes_no_verdict(firmer, evidence)
+  count = evidence.items.size
+  overruled = overruled_ranges(evidence)
+  items = List.filled_by(count, at => if overruled[at] { Range {} } else { evidence.items[at] })
+  rest = Evidence { ..evidence, items }
+  proof overruled_ranges_are_rejected(overruled, rest, evidence)
+  firmer = Evidence { ..rest, trusts: trusts_for_weighing(rest) }
+  proof trusting_changes_no_verdict(firmer, rest)
   proof all_the_rest_is_a_way_out(firmer)
-  weigh(firmer)
+  weighed = weigh(firmer)
+  List.filled_by(count, at => if overruled[at] { :rejected } else { weighed[at] })
 }
 
 // The ranges, with those that aren't certain made unknown.
