@@ -16,6 +16,7 @@ pub spec fn Total.is_of(self, gaps: [Gap]) -> Bool {
 
 pub proof fn totals_subtract(before: Total, after: Total, gaps: [Gap], first: Int, last: Int) {
   require 0 <= first <= last <= gaps.size, before.is_of(gaps[..first]), after.is_of(gaps[..last])
+  require every gap in gaps { gap.makes_sense() }
 
   claim after.least - before.least == least_total(gaps[first..last])
   claim after.most - before.most == most_total(gaps[first..last])
