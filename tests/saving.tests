@@ -1,7 +1,7 @@
 // Answers that are saved as JSON.
 
 import json { Json }
-import undated { Judged, Range }
+import undated { BadClue, BadTrust, Conflict, Dated, Judged, OutOfRange, Range }
 
 // A type of the caller's own, with the answers in it.
 data Archive is Json { letters: List<Judged> }
@@ -17,4 +17,32 @@ test "a judged box is written as JSON, and read back equal" {
   expect letters[1].conflict is some(conflict)
     and "{conflict}"
       == "item 1 is 1891 or later and item 2 is 1853 or earlier, but gap 1 is at least 0"
+}
+
+fn expect_read_back<T: Json + Equal + Owned>(value: T) {
+  expect json.decode<T>(json.encode(value)) == value
+}
+
+test "any answer reads back equal" (dated: List<Dated>, judged: List<Judged>) {
+  expect_read_back(dated)
+  expect_read_back(judged)
+}
+
+test "any failure reads back equal" (
+  conflict: Conflict,
+  clue: BadClue,
+  trust: BadTrust,
+  report: OutOfRange,
+) {
+  expect_read_back(conflict)
+  expect_read_back(clue)
+  expect_read_back(trust)
+  expect_read_back(report)
+}
+
+test "a conflict's total reads back even if it's more than an Int holds" {
+  items = [Range.exactly(Int.min_value()), Range.unknown(), Range.exactly(0)]
+  expect undated.date(items, undated.Gap { least: Int.max_value() }) fails Conflict(conflict)
+    and conflict.gap_total > Int.max_value()
+    and json.try_decode<Conflict>(json.encode(conflict)) == conflict
 }
