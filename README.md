@@ -80,6 +80,10 @@ conflict makes them fail. The other two only fail with a conflict between certai
 | `BadTrust` | Only when judging: there isn't one trust for each item, or a known range's trust is below 1. |
 | `OutOfRange` | No clues conflict, or none that are kept, but the gaps would push some date beyond what an Int can hold. |
 
+Answers and failures can be written as JSON, alone or inside your own types, and read back equal. A
+conflict is written as its parts, under their own names. Its `gap_total` is in quotes, since it can be
+more than an Int holds, and a bound or a conflict that's `none` is left out.
+
 `date` takes O(n log n) time. A million items took 1 to 7 seconds and 200 to 500 MB. They
 take about as long with a step as without one.
 
@@ -231,6 +235,7 @@ slow/importer.sh tries such a program, and has to be run by hand.
 - That a loose limit on the first or last item doesn't move the items outside the closed ranges
   either. Drawn lists of 7 items are dated with and without one.
 - That spacing at a shared pace gives the least sum of size² / weight.
+- That answers and failures read back from JSON, on drawn values.
 - The defaults of a `Gap`, the default step of `date` and `judge`, and the wording of failures.
 - That a long list is dated or judged in good time. Scripts date and judge a million items, and judge
   2,000 ranges that conflict. The times above and memory were measured by hand.

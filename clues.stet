@@ -1,5 +1,7 @@
 // What the caller knows about the items, and what it means for a dating to agree with that.
 
+import json { Json }
+
 // The dates that an item may have, with both ends included. A side that's none is unbounded.
 pub data Range { earliest: Int? = none, latest: Int? = none }
 
@@ -19,6 +21,8 @@ pub data Gap { least: Int = 0, most: Int? = none, weight: Weight = 1 }
 
 // A clue that makes no sense even by itself. Items and gaps are counted from 0.
 pub type BadClue = wrong_gap_count | backward_range(Size) | negative_gap(Size) | backward_gap(Size)
+
+pub BadClue is Json
 
 pub BadClue is Shown {
   fn text(self) -> Text {

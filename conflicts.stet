@@ -2,6 +2,7 @@
 
 must not panic
 
+import json { Json }
 import ./clues { Gap, Range, is_well_formed, satisfies }
 
 // Whether two items' ranges are too close together for the least sizes of the gaps between them,
@@ -9,7 +10,7 @@ import ./clues { Gap, Range, is_well_formed, satisfies }
 pub type Reason = too_close | too_far
 
 // The ranges of items first and last, and gaps[first..last], can't all be right.
-pub data Conflict {
+pub data Conflict is Json {
   reason: Reason,
   first: Size,
   last: Size,
@@ -20,7 +21,7 @@ pub data Conflict {
 
 // No clues conflict, but the least sizes of gaps[first..last] push one of those two items beyond
 // what an Int can hold.
-pub data OutOfRange { first: Size, last: Size }
+pub data OutOfRange is Json { first: Size, last: Size }
 
 pub Conflict is Shown {
   fn text(self) -> Text {

@@ -2,6 +2,7 @@
 
 must not panic
 
+import json { Json }
 import ./clues { Range }
 
 // A level is what it costs to set the range aside, from 1 up. A certain range is never set aside.
@@ -9,6 +10,8 @@ pub type Trust = level(Int) | certain
 
 // Trusts that make no sense. Items are counted from 0.
 pub type BadTrust = wrong_trust_count | below_one(Size)
+
+pub BadTrust is Json
 
 pub BadTrust is Shown {
   fn text(self) -> Text {

@@ -8,6 +8,7 @@ pub module
 
 must not panic
 
+import json { Json }
 import ./blame { blame, is_reason }
 import ./bounds { bounds_of, is_limited_above, is_limited_below }
 import ./clues { is_possible, is_valid, is_well_formed, validate }
@@ -34,10 +35,10 @@ pub type BadTrust = trust.BadTrust
 pub type Verdict = ways.Verdict
 
 // What's known of one item. A bound is none if the item is unbounded on that side.
-pub data Dated { earliest: Int?, latest: Int?, estimate: Int }
+pub data Dated is Json { earliest: Int?, latest: Int?, estimate: Int }
 
 // What became of one item's range, and what's known of the item from the ranges that are kept.
-pub data Judged {
+pub data Judged is Json {
   verdict: Verdict,
   conflict: Conflict?,  // Why the range is set aside. It's none if the range is kept.
   dated: Dated,

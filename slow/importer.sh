@@ -13,7 +13,8 @@ cd importer
 stet add "$package" local/undated
 
 cat > src/main.stet <<'STET'
-import local/undated { Gap, Range }
+import json
+import local/undated { Gap, Judged, Range }
 
 fn estimates(items: [Range]) -> List<Int>? {
   claim if result is some(dates) { dates.size == items.size and dates.is_sorted() }
@@ -53,10 +54,17 @@ fn estimates_despite_doubts(items: [Range]) -> List<Int>? {
   judged.map(item => item.dated.estimate)
 }
 
+fn reads_back(items: [Range]) -> Bool {
+  judged = undated.judge(items) catch _ { return false }
+  json.try_decode<List<Judged>>(json.encode(judged)) == judged
+}
+
 fn main() -> u8 {
+  if not reads_back([1850, 1891, 1853, 1854].map(year => Range.exactly(year))) { return 1 }
   if estimates_despite_doubts([]) is none or decade_between(1803, 1897) is none { return 1 }
   if estimates([]) is not none and year_between(1850, 1860) is not none { 0 } else { 1 }
 }
 STET
 
 stet prove --thorough
+stet run src/main.stet
