@@ -142,7 +142,13 @@ The clues can't say how loose is too loose, so a loose one still moves the estim
   after 1862 gives 1850, 1853, 1856 and 1859.
 
 So give a lifetime as "not before" on the first item and "not after" on the last, and not as a range
-on each item. Not before 1800, 1850, 1851, not after 1900 gives 1849, 1850, 1851 and 1852.
+on each item. Not before 1800, 1850, 1851, not after 1900 gives 1849, 1850, 1851 and 1852. Even so:
+- **Mark it `:certain` when judging,** or wrong dates can outvote it. Judging not before 1800, 1750,
+  1751, 1852, 1853 rejects the birth date, and puts the first item at 1716. If that's certain, 1750 and
+  1751 are rejected instead, and the estimates are 1849, 1850, 1851, 1852 and 1853.
+- **It still pulls the estimates unless two closed ranges are kept,** whether it's certain or not. A
+  range that's set aside doesn't count. Not before 0, 1850, unknown, not after 2027 gives 925, 1850,
+  1909 and 1968.
 
 ## Round numbers
 With a step, the estimates are placed as above, and then each is rounded to the nearest multiple of

@@ -77,6 +77,8 @@ test "a limit that tightens an enclosed item's bound moves the start of its marg
 test "with fewer than two closed ranges, a one-sided clue encloses items and pulls them" {
   expect estimates([on(1850), unknown, unknown, Range.not_after(1862)]) == [1850, 1853, 1856, 1859]
   expect estimates([Range.not_before(0), unknown, Range.not_after(100)]) == [25, 50, 75]
+  expect estimates([Range.not_before(0), on(1850), unknown, Range.not_after(2027)])
+    == [925, 1850, 1909, 1968]
 }
 
 test "a closed range counts however wide it is" {

@@ -169,6 +169,24 @@ test "a gap limit that's wrong gets good dates blamed" {
     == "3 rejected by 2, 4 rejected by 2"
 }
 
+test "a lifetime can be outvoted, unless it's certain" {
+  items = [Range.not_before(1800)] + exact([1750, 1751, 1852, 1853])
+  outvoted = undated.judge(items)
+  expect doubts(outvoted) == "0 rejected by 1"
+  expect outvoted[0].dated.estimate == 1716
+
+  judged = undated.judge(items, trusts: [:certain, one, one, one, one])
+  expect doubts(judged) == "1 rejected by 0, 2 rejected by 0"
+  expect estimates(judged) == [1849, 1850, 1851, 1852, 1853]
+}
+
+test "a certain lifetime still pulls the estimates if only one closed range is kept" {
+  items = [Range.not_before(1800)] + exact([1850, 1856, 1853]) + [Range.not_after(1900)]
+  judged = undated.judge(items, trusts: [:certain, one, one, one, :certain])
+  expect doubts(judged) == "2 disputed by 3, 3 disputed by 2"
+  expect estimates(judged) == [1825, 1850, 1862, 1875, 1887]
+}
+
 test "a step rounds the estimates, and changes no verdict or conflict" {
   items = exact([1800, 1990]) + [unknown] + exact([1900, 1910])
   judged = undated.judge(items, step: 10)
