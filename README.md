@@ -107,18 +107,33 @@ The order and the gaps are never doubted, which sets two limits:
 - **A gap limit that's wrong gets good dates blamed.** If 1850, 1851, 1852, 1860, 1861 are said to be
   at most 2 years apart, the last two are rejected.
 
-With no conflict, `judge` takes about as long as `date`. Otherwise, for n items of which m have
-ranges, it takes O((n + m²) log n) time at worst, and O(n + m log n) memory. So ten times the ranges
-can take a hundred times as long. It's much quicker if few dates are wrong and the trusts are alike,
-since m² is then nearer to m times the number that are wrong. None of these took over 600 MB:
+### How long judging takes
+The time goes by how many ranges have to be *weighed*. These don't, and take about as long as they
+would in a box with no conflict, whatever the trusts and gaps:
+- a range that conflicts with no other
+- a range that conflicts with a certain one
+- a range that only conflicts with ranges of that second kind
 
-| Items | With ranges | Set aside | Time |
-|-:|-:|-:|-:|
-| 10,000 | 2,000 | up to all | up to 0.5 s |
-| 100,000 | 20,000 | up to all | up to 50 s |
-| 1,000,000 | all | none | 1 s |
-| 1,000,000 | all | 10 | 3 s |
-| 1,000,000 | all | 100 | 13 s |
+All the rest are weighed, even those that end up kept, so one date that's far out can bring in the
+whole box. For n items of which m are weighed, `judge` takes O((n + m²) log n) time at worst, and
+O(n + m log n) memory. So ten times as many can take a hundred times as long. It's much quicker if few
+of them are wrong and their trusts are alike, since m² is then nearer to m times the number that are
+wrong.
+
+These times are examples, and not ceilings. Dates are exact, every trust is 1 and the gaps are the
+default, unless a row says otherwise. None took over 600 MB.
+
+| Items | Their dates | Weighed | Time |
+|-:|-|-:|-:|
+| 1,000,000 | None is wrong | 0 | 1.5 s |
+| 1,000,000 | Two are swapped, and have the largest trust | 2 | 2 s |
+| 1,000,000 | One is certain, and 100,000 places too late | 0 | 2 s |
+| 1,000,000 | 100 are 40 places too late | 4,000 | 2 s |
+| 1,000,000 | 100 are later than all the rest | 995,000 | 14 s |
+| 100,000 | Every tenth is 3,650 places too late | 100,000 | 150 s |
+| 10,000 | Every fifth is dated 0, 2, 4 and so on, and every gap is exactly 0 | 2,000 | 0.5 s |
+| 100,000 | The same | 20,000 | 75 s |
+| 100,000 | The same, and the last two dates have the largest trust | 20,000 | 150 s |
 
 ## How estimates are placed
 - Gaps are in proportion to their weights, as nearly as the clues allow. If a range or a gap's limit
@@ -244,7 +259,8 @@ slow/importer.sh tries such a program, and has to be run by hand.
 - That answers and failures read back from JSON, on drawn values.
 - The defaults of a `Gap`, the default step of `date` and `judge`, and the wording of failures.
 - That a long list is dated or judged in good time. Scripts date and judge a million items, and judge
-  2,000 ranges that conflict. The times above and memory were measured by hand.
+  2,000 ranges that conflict. Another times boxes of 100,000 items, of which few are weighed, against
+  the same boxes with no conflict. The times above and memory were measured by hand.
 
 ## What's checked at run time
 A weight below 1 panics in the caller's own code, where the `Gap` is built, and so does a step below
