@@ -104,6 +104,8 @@ fn drops_behind(heights: [Height], chosen: [Bool]) -> List<Size?> {
   drops.reserve(heights.size)
   for at, height in heights {
     invariant are_peaks(peaks, at, heights, chosen)
+
+    // The last item that's above some level is always a peak, so the others needn't be searched.
     invariant drops.size == at
       and every i, found in drops { is_drop_behind(found, i, heights, chosen) }
 

@@ -21,22 +21,10 @@ pub proof fn only_clues_stop_rounding(
   }
 
   windows = pinned_windows(dates, step, items, gaps)
-  prove keeps_multiples(multiples, dates, step)
   if is_valid(multiples, items, gaps) {
-    prove lies_within(multiples, windows)
-    prove is_dating(multiples, windows, gaps)
     prove every i, multiple in multiples { rounded[i] == multiple } by {
       multiple_is_taken(i, rounded, dates, step, start, windows, gaps)
     }
-  }
-
-  prove every i, multiple in multiples {
-    if is_valid(rounded.with_item_at(i, multiple), items, gaps) { rounded[i] == multiple }
-  } by {
-    moved = rounded.with_item_at(i, multiple)
-    prove keeps_multiples(moved, dates, step)
-    prove lies_within(moved, windows)
-    prove is_open(i, multiple, rounded, start, windows, gaps)
   }
 }
 
@@ -91,7 +79,6 @@ pub proof fn limits_change_no_rounding(
   highs = narrow.map(window => window.high)
   prove is_valid(lows, items, gaps) and keeps_multiples(lows, dates, step)
   prove is_valid(highs, items, gaps) and keeps_multiples(highs, dates, step)
-  prove lies_within(lows, wide) and lies_within(highs, wide)
   prove every i in 0..dates.size { ours[i] == theirs[i] } by {
     roundings_agree(i, ours, wide, theirs, narrow, dates, step, start, gaps)
   }
