@@ -83,7 +83,7 @@ step.
 - A range that's set aside is never blamed on a rejected one, however near that is.
 - Where two estimates can't both be rounded, and neither starts round, the one that's rounded first
   gets its multiple. Rounding starts at the first enclosed item, or the one that the rest are counted
-  from, and works outward. An estimate that starts round has no say in where it starts.
+  from, and works outward. That goes by the caller's ranges, and not by which estimates start round.
 - With a step, a one-sided clue can change an enclosed item's estimate, by moving an outer estimate
   onto a multiple or off one.
 - A multiple that doesn't fit in an Int is ruled out like one that breaks a clue. It isn't a failure.

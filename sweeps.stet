@@ -49,8 +49,7 @@ pub fn Sweep.moved_to(take self, end: Size, evidence: Evidence, budget: i128) ->
       passage.low = max(passage.low, low_of(item))
       passage.high = min(passage.high, high_of(item))
 
-      // The next gap could widen a piece back into the passage, so one that's cut off has to go
-      // now.
+      // A piece that's cut off has to go now, or the next gap could widen it back into the passage.
       if cuts_off_a_piece(passage, pieces) {
         pieces = carry(pieces, passage)
         passage = Passage {}

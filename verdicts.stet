@@ -51,6 +51,8 @@ pub fn verdicts_of(evidence: Evidence) -> List<Verdict> fails Conflict {
   }
 
   check_for_conflicts(certain_ranges(evidence), evidence.gaps)
+
+  // The overruled ranges go first, so that a range that only conflicts with them isn't weighed.
   count = evidence.items.size
   overruled = overruled_ranges(evidence)
   items = List.filled_by(count, at => if overruled[at] { Range {} } else { evidence.items[at] })
