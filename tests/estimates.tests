@@ -155,3 +155,14 @@ test "a long list is spaced in good time, even if every item is held back by its
   items.push(on(count * count))
   expect estimates(items) == List.filled_by(count + 1, at => at * at)
 }
+
+test "a margin can leave an estimate on the edge of its range" {
+  expect estimates([Range.between(1800, 1809)]) == [1804]
+  dated = undated.date([Range.between(1800, 1809), Range.between(1900, 1909)], step: each(1, 10))
+  expect dated.map(item => item.estimate) == [1809, 1900]
+}
+
+test "a weight is a whole number from 1 up" {
+  expect Weight.of(0) is none
+  expect Weight.of(1) is not none
+}

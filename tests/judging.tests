@@ -201,3 +201,44 @@ test "a kept exact date isn't rounded, but one that's set aside has no such hold
   expect doubts(judged) == "1 rejected by 2"
   expect estimates(judged) == [1803, 1830, 1865, 1897]
 }
+
+test "disputed items can be put far from both of their dates" {
+  judged = undated.judge(exact([1850, 1851, 1900, 1899]))
+  expect doubts(judged) == "2 disputed by 3, 3 disputed by 2"
+  expect bounds(judged[each(2, 3)]) == Range.not_before(1851)
+  expect estimates(judged) == [1850, 1851, 1852, 1853]
+}
+
+test "a range that a certain one overrules is still blamed on the nearest kept one" {
+  items = exact([1850, 1852, 1840, 1856])
+  overruled = undated.judge(items, trusts: [:certain, one, :level(100), one])
+  expect doubts(overruled) == "2 rejected by 1"
+  expect estimates(overruled) == [1850, 1852, 1854, 1856]
+
+  trusted = undated.judge(items, trusts: [one, one, :level(100), one])
+  expect doubts(trusted) == "0 rejected by 2, 1 rejected by 2"
+  expect estimates(trusted) == [1808, 1824, 1840, 1856]
+}
+
+test "the items around a rejected range keep to their own gaps and weights" {
+  items = exact([1800, 1990]) + [unknown] + exact([1900, 1910])
+  gaps = [Gap {}, Gap { weight: 4 }, Gap { least: 32, weight: 2 }, Gap {}]
+  judged = undated.judge_with_gaps(items, gaps)
+  expect doubts(judged) == "1 rejected by 3"
+  expect judged[1].conflict == too_close(1, 3, 1990, 1900, 32)
+  expect bounds(judged[each(1, 2)]) == Range.between(1800, 1868)
+  expect estimates(judged) == [1800, 1814, 1868, 1900, 1910]
+  expect estimates(undated.judge_with_gaps(items, gaps, step: 10)) == [1800, 1810, 1868, 1900, 1910]
+}
+
+test "an empty list of trusts only suits an empty box" {
+  no_trusts = List<Trust>()
+  expect undated.judge([], trusts: no_trusts).is_empty()
+  expect undated.judge([unknown], trusts: no_trusts) fails :wrong_trust_count
+}
+
+test "a lone item is judged without looking at the shared gap" {
+  judged = undated.judge(exact([1850]), Gap { least: -1 })
+  expect doubts(judged) == ""
+  expect estimates(judged) == [1850]
+}

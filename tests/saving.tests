@@ -46,3 +46,17 @@ test "a conflict's total reads back even if it's more than an Int holds" {
     and conflict.gap_total > Int.max_value()
     and json.try_decode<Conflict>(json.encode(conflict)) == conflict
 }
+
+test "a bound or a conflict that's none is left out" {
+  judged = undated.judge([1860, 1851, 1852].map(year => Range.exactly(year)))
+  expect json.encode(judged[0].dated) == `{"latest":1851,"estimate":1850}`
+  expect json.encode(judged[1])
+    == `{"verdict":"kept","dated":{"earliest":1851,"latest":1851,"estimate":1851}}`
+}
+
+test "a failure is written as its parts" {
+  expect json.encode(BadClue.backward_range(3)) == `{"backward_range":3}`
+  expect json.encode(BadClue.wrong_gap_count) == `"wrong_gap_count"`
+  expect json.encode(BadTrust.below_one(2)) == `{"below_one":2}`
+  expect json.encode(OutOfRange { first: 0, last: 1 }) == `{"first":0,"last":1}`
+}

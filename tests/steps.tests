@@ -140,3 +140,9 @@ test "an estimate stays as it is if its multiple doesn't fit in an Int" {
   expect estimates([on(bottom), unknown, unknown, unknown, on(top)], top)
     == [bottom, -top, 0, 0, top]
 }
+
+test "items that share a decade can't be rounded up out of it" {
+  items = [Range.between(1850, 1859); 3]
+  expect estimates(items, 1) == [1852, 1854, 1857]
+  expect estimates(items, 10) == [1850, 1850, 1857]
+}
