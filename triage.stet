@@ -5,12 +5,43 @@ must not panic
 
 part proofs/triage
 
+import ./clues { Range }
 import ./rivals { nearest_rivals }
 import ./trust { Trust }
-import ./ways { Evidence, are_in_conflict }
+import ./ways { Evidence, Verdict, are_in_conflict }
+import ./weighing { weigh }
+
+// The overruled ranges go first, so that a range that only conflicts with them isn't weighed.
+pub fn triage_and_weigh(evidence: Evidence) -> List<Verdict> {
+  proved require evidence.makes_sense() and evidence.items.size > 0
+  proved require not evidence.has_certain_conflict()
+
+  claim evidence.has_verdicts(result)
+
+  overruled = overruled_ranges(evidence)
+  items =
+    List.filled_by(overruled.size, at => if overruled[at] { Range {} } else { evidence.items[at] })
+  rest = Evidence { ..evidence, items }
+  proof overruled_ranges_are_rejected(overruled, rest, evidence)
+  weighed = weigh_opposed(rest)
+  List.filled_by(items.size, at => if overruled[at] { :rejected } else { weighed[at] })
+}
+
+// Weighs just the ranges that conflict with some other, and keeps the rest.
+fn weigh_opposed(evidence: Evidence) -> List<Verdict> {
+  proved require evidence.makes_sense() and evidence.items.size > 0
+  proved require not evidence.has_certain_conflict()
+
+  claim evidence.has_verdicts(result)
+
+  firmer = Evidence { ..evidence, trusts: trusts_for_weighing(evidence) }
+  proof trusting_changes_no_verdict(firmer, evidence)
+  proof all_the_rest_is_a_way_out(firmer)
+  weigh(firmer)
+}
 
 // Whether each range conflicts with a certain one, which puts it in every way out.
-pub fn overruled_ranges(evidence: Evidence) -> List<Bool> {
+fn overruled_ranges(evidence: Evidence) -> List<Bool> {
   proved require evidence.makes_sense()
 
   claim result.size == evidence.items.size
@@ -22,7 +53,7 @@ pub fn overruled_ranges(evidence: Evidence) -> List<Bool> {
 
 // A range that conflicts with no other is in no cheapest way out, so it may as well be certain.
 // Leaving it out would give the same verdicts, but it rules out dates, which keeps a sweep short.
-pub fn trusts_for_weighing(evidence: Evidence) -> List<Trust> {
+fn trusts_for_weighing(evidence: Evidence) -> List<Trust> {
   proved require evidence.makes_sense()
 
   claim trusts_the_unopposed(Evidence { ..evidence, trusts: result }, evidence)

@@ -8,11 +8,8 @@ import ./blame { have_rivals }
 import ./clues { Gap, Range, is_well_formed, satisfies }
 import ./conflicts { Conflict, check_for_conflicts, has_no_clash_before, is_first_clash }
 import ./datings { cost_is_limited, cost_of_one_more, empty_set_is_free }
-import ./triage {
-  overruled_ranges, overruled_ranges_are_rejected, trusting_changes_no_verdict, trusts_for_weighing,
-}
+import ./triage { triage_and_weigh }
 import ./ways { Evidence, Verdict, are_in_conflict }
-import ./weighing { weigh }
 
 pub fn verdicts_of(evidence: Evidence) -> List<Verdict> fails Conflict {
   proved require evidence.makes_sense()
@@ -46,18 +43,7 @@ pub fn verdicts_of(evidence: Evidence) -> List<Verdict> fails Conflict {
   }
 
   check_for_conflicts(certain_ranges(evidence), evidence.gaps)
-
-  // The overruled ranges go first, so that a range that only conflicts with them isn't weighed.
-  count = evidence.items.size
-  overruled = overruled_ranges(evidence)
-  items = List.filled_by(count, at => if overruled[at] { Range {} } else { evidence.items[at] })
-  rest = Evidence { ..evidence, items }
-  proof overruled_ranges_are_rejected(overruled, rest, evidence)
-  firmer = Evidence { ..rest, trusts: trusts_for_weighing(rest) }
-  proof trusting_changes_no_verdict(firmer, rest)
-  proof all_the_rest_is_a_way_out(firmer)
-  weighed = weigh(firmer)
-  List.filled_by(count, at => if overruled[at] { :rejected } else { weighed[at] })
+  triage_and_weigh(evidence)
 }
 
 // The ranges, with those that aren't certain made unknown.

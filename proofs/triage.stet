@@ -2,7 +2,7 @@
 
 part of triage
 
-pub spec fn is_overruled(at: Int, evidence: Evidence) -> Bool {
+spec fn is_overruled(at: Int, evidence: Evidence) -> Bool {
   any other in 0..evidence.trusts.size {
     evidence.trusts[other] is :certain and are_in_conflict(at, other, evidence.items, evidence.gaps)
   }
@@ -21,7 +21,7 @@ spec fn is_rest(overruled: [Bool], rest: Evidence, evidence: Evidence) -> Bool {
 }
 
 // The ways out are those of the rest with the overruled ranges added, which costs each the same.
-pub proof fn overruled_ranges_are_rejected(overruled: [Bool], rest: Evidence, evidence: Evidence) {
+proof fn overruled_ranges_are_rejected(overruled: [Bool], rest: Evidence, evidence: Evidence) {
   require is_rest(overruled, rest, evidence), not evidence.has_certain_conflict()
 
   claim rest.makes_sense() and not rest.has_certain_conflict()
@@ -91,7 +91,7 @@ spec fn is_unopposed(at: Int, evidence: Evidence) -> Bool {
 }
 
 // The two are the same, except that some ranges which conflict with none have been made certain.
-pub spec fn trusts_the_unopposed(firmer: Evidence, evidence: Evidence) -> Bool {
+spec fn trusts_the_unopposed(firmer: Evidence, evidence: Evidence) -> Bool {
   evidence.makes_sense()
     and firmer.makes_sense()
     and firmer.items == evidence.items
@@ -101,7 +101,7 @@ pub spec fn trusts_the_unopposed(firmer: Evidence, evidence: Evidence) -> Bool {
     }
 }
 
-pub proof fn trusting_changes_no_verdict(firmer: Evidence, evidence: Evidence) {
+proof fn trusting_changes_no_verdict(firmer: Evidence, evidence: Evidence) {
   require trusts_the_unopposed(firmer, evidence)
 
   claim evidence.has_certain_conflict() == firmer.has_certain_conflict()
@@ -152,4 +152,13 @@ proof fn trusting_saves(
     == every i in 0..end { smaller[i] == set[i] }
 
   if end > 0 { trusting_saves(firmer, evidence, set, smaller, end - 1) }
+}
+
+proof fn all_the_rest_is_a_way_out(evidence: Evidence) {
+  require evidence.makes_sense(), not evidence.has_certain_conflict()
+  claim any set: List<Bool> { evidence.is_way_out(set) }
+
+  prove evidence.is_way_out(
+    range_list(0, evidence.items.size).map(at => evidence.may_set_aside(at))
+  )
 }

@@ -22,12 +22,3 @@ proof fn nothing_is_set_aside(evidence: Evidence) {
 
   prove evidence.is_cheapest(empty)
 }
-
-proof fn all_the_rest_is_a_way_out(evidence: Evidence) {
-  require evidence.makes_sense(), not evidence.has_certain_conflict()
-  claim any set: List<Bool> { evidence.is_way_out(set) }
-
-  prove evidence.is_way_out(
-    range_list(0, evidence.items.size).map(at => evidence.may_set_aside(at))
-  )
-}
