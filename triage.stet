@@ -5,7 +5,7 @@ must not panic
 
 part proofs/triage
 
-import ./clues { Range }
+import ./clues { only_ranges }
 import ./rivals { nearest_rivals }
 import ./trust { Trust }
 import ./ways { Evidence, Verdict, are_in_conflict }
@@ -19,12 +19,10 @@ pub fn triage_and_weigh(evidence: Evidence) -> List<Verdict> {
   claim evidence.has_verdicts(result)
 
   overruled = overruled_ranges(evidence)
-  items =
-    List.filled_by(overruled.size, at => if overruled[at] { Range {} } else { evidence.items[at] })
-  rest = Evidence { ..evidence, items }
+  rest = Evidence { ..evidence, items: only_ranges(evidence.items, at => not overruled[at]) }
   proof overruled_ranges_are_rejected(overruled, rest, evidence)
   weighed = weigh_opposed(rest)
-  List.filled_by(items.size, at => if overruled[at] { :rejected } else { weighed[at] })
+  List.filled_by(overruled.size, at => if overruled[at] { :rejected } else { weighed[at] })
 }
 
 // Weighs just the ranges that conflict with some other, and keeps the rest.

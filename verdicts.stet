@@ -5,7 +5,7 @@ must not panic
 part proofs/verdicts
 
 import ./blame { have_rivals }
-import ./clues { Gap, Range, is_well_formed, satisfies }
+import ./clues { Gap, Range, is_well_formed, only_ranges, satisfies }
 import ./conflicts { Conflict, check_for_conflicts, has_no_clash_before, is_first_clash }
 import ./datings { cost_is_limited, cost_of_one_more, empty_set_is_free }
 import ./triage { triage_and_weigh }
@@ -55,9 +55,7 @@ pub fn certain_ranges(evidence: Evidence) -> List<Range> {
     if evidence.trusts[i] is :certain { range == evidence.items[i] } else { not range.is_known() }
   }
 
-  List.filled_by(evidence.items.size, at => {
-    if evidence.trusts[at] is :certain { evidence.items[at] } else { Range {} }
-  })
+  only_ranges(evidence.items, at => evidence.trusts[at] is :certain)
 }
 
 fn has_conflict(items: [Range], gaps: [Gap]) -> Bool {
@@ -80,7 +78,7 @@ pub fn kept_ranges(items: [Range], verdicts: [Verdict]) -> List<Range> {
     if verdicts[i] is :kept { range == items[i] } else { not range.is_known() }
   }
 
-  List.filled_by(items.size, at => if verdicts[at] is :kept { items[at] } else { Range {} })
+  only_ranges(items, at => verdicts[at] is :kept)
 }
 
 pub proof fn kept_ranges_agree(evidence: Evidence, verdicts: [Verdict]) {
