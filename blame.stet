@@ -2,10 +2,12 @@
 
 must not panic
 
+part proofs/blame
+
 import ./clues { Gap, Range, is_well_formed }
 import ./conflicts { Conflict }
 import ./rivals { Total, are_totals, is_as_near, nearest_rivals, running_totals, totals_subtract }
-import ./ways { Verdict, are_in_conflict }
+import ./ways { Evidence, Verdict, are_in_conflict, cost_of_one_more }
 
 // Returns a conflict for each item, or none where it's kept.
 pub fn blame(items: [Range], gaps: [Gap], verdicts: [Verdict]) -> List<Conflict?> {

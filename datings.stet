@@ -7,7 +7,7 @@ import ./clues { Gap }
 import ./conflicts { furthest, has_furthest, least_total, most_total }
 import ./costs { dawn, dusk }
 import ./trust { priceless }
-import ./ways { Evidence, are_in_conflict }
+import ./ways { Evidence, are_in_conflict, cost_is_limited, cost_of_one_more }
 
 pub spec fn toll(evidence: Evidence, at: Int, date: Int) -> Int {
   if evidence.items[at].allows(date) { 0 } else { evidence.trusts[at].price() }
@@ -189,18 +189,6 @@ pub proof fn gaps_add_up(gaps: [Gap], dates: [Int], first: Int, last: Int) {
   if first < last { gaps_add_up(gaps, dates, first, last - 1) }
 }
 
-pub proof fn empty_set_is_free(evidence: Evidence, set: [Bool], end: Int) {
-  require every is_in in set { not is_in }
-  claim evidence.cost_before(end, set) == 0
-}
-
-pub proof fn cost_of_one_more(evidence: Evidence, set: [Bool], at: Int, is_in: Bool, end: Int) {
-  require 0 <= at < set.size == evidence.trusts.size, not set[at], end <= set.size
-  claim evidence.cost_before(end, set.with_item_at(at, is_in))
-    == evidence.cost_before(end, set)
-      + if is_in and at < end { evidence.trusts[at].price() } else { 0 }
-}
-
 pub proof fn ways_out_give_datings(evidence: Evidence, set: [Bool], at: Int) {
   require evidence.makes_sense(), evidence.is_way_out(set), 0 <= at < set.size
   claim has_dating(evidence, at, set[at], evidence.cost(set))
@@ -209,14 +197,6 @@ pub proof fn ways_out_give_datings(evidence: Evidence, set: [Bool], at: Int) {
   lowest_is_left(evidence, set, at)
   lowest_is_a_dating(evidence, set, at)
   cost_is_limited(evidence, set, at)
-}
-
-pub proof fn cost_is_limited(evidence: Evidence, set: [Bool], end: Int) {
-  require evidence.makes_sense(), evidence.is_way_out(set), 0 <= end <= set.size
-  claim 0 <= evidence.cost_before(end, set) <= end * Int.max_value()
-  claim evidence.cost_before(end, set) > 0 or every i in 0..end { not set[i] }
-
-  if end > 0 { cost_is_limited(evidence, set, end - 1) }
 }
 
 // The earliest date that the ranges outside the set leave for an item, going by those up to it.

@@ -13,11 +13,11 @@ import ./costs {
   Passage, Piece, are_in_order, carry, charge, dawn, dusk, eternity, leads_to, offers,
 }
 import ./datings {
-  can_leave, can_reach, cost_is_limited, datings_give_ways_out, has_dating, has_way_out,
-  more_reaches_too, toll, ways_out_give_datings,
+  can_leave, can_reach, datings_give_ways_out, has_dating, has_way_out, more_reaches_too, toll,
+  ways_out_give_datings,
 }
 import ./trust { priceless }
-import ./ways { Evidence }
+import ./ways { Evidence, cost_is_limited }
 
 // What the ranges before an item cost, for each of that item's dates.
 pub data Sweep { at: Size = 0, pieces: List<Piece> = [Piece { low: dawn, high: dusk, cost: 0 }] }

@@ -8,7 +8,7 @@ part proofs/triage
 import ./clues { only_ranges }
 import ./rivals { nearest_rivals }
 import ./trust { Trust }
-import ./ways { Evidence, Verdict, are_in_conflict }
+import ./ways { Evidence, Verdict, all_the_rest_is_a_way_out, are_in_conflict }
 import ./weighing { weigh }
 
 // The overruled ranges go first, so that a range that only conflicts with them isn't weighed.

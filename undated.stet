@@ -9,17 +9,15 @@ pub module
 must not panic
 
 import json { Json }
-import ./blame { blame, is_reason }
+import ./blame { blame, each_doubt_has_a_rival, is_reason }
 import ./bounds { bounds_of, is_limited_above, is_limited_below }
 import ./clues { is_possible, is_valid, is_well_formed, validate }
 import ./conflicts { check_for_conflicts, is_first_clash }
 import ./estimates { core_of, estimate }
 import ./rounding { round_dating }
 import ./trust { are_sensible, trusts_or_default, validate_trusts }
-import ./verdicts {
-  certain_ranges, each_doubt_has_a_rival, kept_ranges, kept_ranges_agree, verdicts_of,
-}
-import ./ways { Evidence }
+import ./verdicts { certain_ranges, kept_ranges, verdicts_of }
+import ./ways { Evidence, kept_ranges_agree }
 import ./windows { sides_are_possible, tighten }
 
 pub type Range = clues.Range

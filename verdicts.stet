@@ -2,14 +2,10 @@
 
 must not panic
 
-part proofs/verdicts
-
-import ./blame { have_rivals }
 import ./clues { Gap, Range, is_well_formed, only_ranges, satisfies }
 import ./conflicts { Conflict, check_for_conflicts, has_no_clash_before, is_first_clash }
-import ./datings { cost_is_limited, cost_of_one_more, empty_set_is_free }
 import ./triage { triage_and_weigh }
-import ./ways { Evidence, Verdict, are_in_conflict }
+import ./ways { Evidence, Verdict, nothing_is_set_aside }
 
 pub fn verdicts_of(evidence: Evidence) -> List<Verdict> fails Conflict {
   proved require evidence.makes_sense()
@@ -79,38 +75,4 @@ pub fn kept_ranges(items: [Range], verdicts: [Verdict]) -> List<Range> {
   }
 
   only_ranges(items, at => verdicts[at] is :kept)
-}
-
-pub proof fn kept_ranges_agree(evidence: Evidence, verdicts: [Verdict]) {
-  require evidence.makes_sense(), evidence.has_verdicts(verdicts)
-  claim every last in 0..verdicts.size {
-    every first in 0..last {
-      if verdicts[first] is :kept and verdicts[last] is :kept {
-        not are_in_conflict(first, last, evidence.items, evidence.gaps)
-      }
-    }
-  }
-}
-
-// If it had no rival, a way out would be cheaper without it.
-pub proof fn each_doubt_has_a_rival(evidence: Evidence, verdicts: [Verdict]) {
-  require evidence.makes_sense(), evidence.has_verdicts(verdicts)
-  claim have_rivals(verdicts, evidence.items, evidence.gaps)
-
-  prove every at in 0..verdicts.size {
-    every set: List<Bool> {
-      if evidence.is_cheapest(set) and set[at] {
-        any other in 0..set.size {
-          not set[other] and are_in_conflict(at, other, evidence.items, evidence.gaps)
-        }
-      }
-    }
-  } by {
-    smaller = set.with_item_at(at, false)
-
-    // Putting the range back in costs its trust, which is at least 1.
-    cost_of_one_more(evidence, smaller, at, true, set.size)
-    prove smaller.with_item_at(at, true) == set
-    prove not evidence.is_way_out(smaller)
-  }
 }

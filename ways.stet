@@ -1,8 +1,10 @@
 // What a way out is, and what each verdict means. The claims about judging are written in these
 // terms.
 
+part proofs/ways
+
 import ./clues { Gap, Range, is_well_formed }
-import ./conflicts { miss }
+import ./conflicts { has_no_clash_before, miss }
 import ./trust { Trust, are_sensible }
 
 pub data Evidence { items: [Range], gaps: [Gap], trusts: [Trust] }

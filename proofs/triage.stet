@@ -153,12 +153,3 @@ proof fn trusting_saves(
 
   if end > 0 { trusting_saves(firmer, evidence, set, smaller, end - 1) }
 }
-
-proof fn all_the_rest_is_a_way_out(evidence: Evidence) {
-  require evidence.makes_sense(), not evidence.has_certain_conflict()
-  claim any set: List<Bool> { evidence.is_way_out(set) }
-
-  prove evidence.is_way_out(
-    range_list(0, evidence.items.size).map(at => evidence.may_set_aside(at))
-  )
-}
