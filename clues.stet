@@ -129,3 +129,21 @@ pub spec fn is_possible(at: Int, date: Int, items: [Range], gaps: [Gap]) -> Bool
     is_valid(dates, items, gaps) and 0 <= at < dates.size and dates[at] == date
   }
 }
+
+// The least that the gaps add up to.
+pub spec fn least_total(gaps: [Gap]) -> Int { gaps.sum(gap => gap.least) }
+
+// The most, which is only meaningful if every gap has one.
+pub spec fn most_total(gaps: [Gap]) -> Int { gaps.sum(gap => gap.most else 0) }
+
+pub proof fn gaps_add_up(gaps: [Gap], dates: [Int], first: Int, last: Int) {
+  require 0 <= first <= last <= gaps.size < dates.size
+  require every i, gap in gaps { gap.allows(dates[i + 1] - dates[i]) }
+
+  claim dates[last] - dates[first] >= least_total(gaps[first..last])
+  claim if every i in first..last { gaps[i].most is not none } {
+    dates[last] - dates[first] <= most_total(gaps[first..last])
+  }
+
+  if first < last { gaps_add_up(gaps, dates, first, last - 1) }
+}

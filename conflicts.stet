@@ -3,7 +3,7 @@
 must not panic
 
 import json { Json }
-import ./clues { Gap, Range, is_well_formed, satisfies }
+import ./clues { Gap, Range, is_well_formed, least_total, most_total, satisfies }
 
 // Whether two items' ranges are too close together for the least sizes of the gaps between them,
 // which includes being out of order, or too far apart for their greatest sizes.
@@ -228,8 +228,3 @@ pub spec fn furthest(first: Int, last: Int, items: [Range], gaps: [Gap]) -> Int 
 pub spec fn has_furthest(first: Int, last: Int, items: [Range], gaps: [Gap]) -> Bool {
   items[first].latest is not none and every i in first..last { gaps[i].most is not none }
 }
-
-pub spec fn least_total(gaps: [Gap]) -> Int { gaps.sum(gap => gap.least) }
-
-// This is only meaningful if every gap has a most.
-pub spec fn most_total(gaps: [Gap]) -> Int { gaps.sum(gap => gap.most else 0) }

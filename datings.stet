@@ -3,8 +3,8 @@
 // A dating here keeps to every gap, and pays for each range that it misses. Its dates may be beyond
 // the ends of Int.
 
-import ./clues { Gap }
-import ./conflicts { furthest, has_furthest, least_total, most_total }
+import ./clues { gaps_add_up, least_total }
+import ./conflicts { furthest, has_furthest }
 import ./costs { dawn, dusk }
 import ./trust { priceless }
 import ./ways { Evidence, are_in_conflict, cost_is_limited, cost_of_one_more }
@@ -175,18 +175,6 @@ proof fn finish(
       gaps_add_up(evidence.gaps, dates, a, b)
     }
   }
-}
-
-pub proof fn gaps_add_up(gaps: [Gap], dates: [Int], first: Int, last: Int) {
-  require 0 <= first <= last <= gaps.size < dates.size
-  require every i, gap in gaps { gap.allows(dates[i + 1] - dates[i]) }
-
-  claim dates[last] - dates[first] >= least_total(gaps[first..last])
-  claim if every i in first..last { gaps[i].most is not none } {
-    dates[last] - dates[first] <= most_total(gaps[first..last])
-  }
-
-  if first < last { gaps_add_up(gaps, dates, first, last - 1) }
 }
 
 pub proof fn ways_out_give_datings(evidence: Evidence, set: [Bool], at: Int) {

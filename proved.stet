@@ -4,8 +4,8 @@
 
 import ./blame { blame }
 import ./bounds { bounds_of }
-import ./clues { Gap, Range, are_outermost_closed, is_valid, satisfies }
-import ./conflicts { Conflict, least_total, most_total }
+import ./clues { Gap, Range, are_outermost_closed, is_valid, least_total, most_total, satisfies }
+import ./conflicts { Conflict }
 import ./estimates { core_of, estimate }
 import ./rounding {
   Step, limits_change_no_rounding, multiple_for, only_clues_stop_rounding, round_dating,

@@ -4,8 +4,8 @@ must not panic
 
 part proofs/rivals
 
-import ./clues { Gap, Range, is_well_formed }
-import ./conflicts { Reason, least_total, most_total }
+import ./clues { Gap, Range, is_well_formed, least_total, most_total }
+import ./conflicts { Reason }
 import ./costs { dawn, dusk }
 import ./ways { are_in_conflict }
 
