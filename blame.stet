@@ -6,7 +6,8 @@ part proofs/blame
 
 import ./clues { Gap, Range, is_well_formed }
 import ./conflicts { Conflict }
-import ./rivals { Total, are_totals, is_as_near, nearest_rivals, running_totals, totals_subtract }
+import ./rivals { is_as_near, nearest_rivals }
+import ./totals { Total, are_totals, running_totals, totals_subtract }
 import ./ways { Evidence, Verdict, are_in_conflict, cost_of_one_more }
 
 // Returns a conflict for each item, or none where it's kept.
@@ -18,9 +19,9 @@ pub fn blame(items: [Range], gaps: [Gap], verdicts: [Verdict]) -> List<Conflict?
   claim every i, conflict in result { is_reason(conflict, i, verdicts, items, gaps) }
 
   if verdicts.all(verdict => verdict is :kept) { return List.filled(items.size, none) }
-  kept = nearest_rivals(verdicts.map(verdict => verdict is :kept), items, gaps)
-  disputed = nearest_rivals(verdicts.map(verdict => verdict is :disputed), items, gaps)
   totals = running_totals(gaps)
+  kept = nearest_rivals(verdicts.map(verdict => verdict is :kept), items, gaps, totals)
+  disputed = nearest_rivals(verdicts.map(verdict => verdict is :disputed), items, gaps, totals)
   List.filled_by(items.size, at => {
     if verdicts[at] is :kept { return none }
     rival = try (kept[at] else disputed[at])

@@ -4,48 +4,27 @@ must not panic
 
 part proofs/rivals
 
-import ./clues { Gap, Range, is_well_formed, least_total, most_total }
+import ./clues { Gap, Range, is_well_formed }
 import ./conflicts { Reason }
 import ./costs { dawn, dusk }
+import ./totals { Total, are_totals, totals_subtract }
 import ./ways { are_in_conflict }
 
 // Returns the position of each item's nearest rival, or none if it conflicts with no chosen range.
-pub fn nearest_rivals(chosen: [Bool], items: [Range], gaps: [Gap]) -> List<Size?> {
+pub fn nearest_rivals(chosen: [Bool], items: [Range], gaps: [Gap], totals: [Total]) -> List<Size?> {
   proved require is_well_formed(items, gaps) and chosen.size == items.size
+  proved require are_totals(totals, gaps)
 
   claim result.size == items.size
   claim every at, rival in result { is_nearest_rival(rival, at, chosen, items, gaps) }
 
   if not chosen.has(true) { return List.filled(items.size, none) }
-  totals = running_totals(gaps)
   close = List.filled_by(items.size, at => height_of(:too_close, items[at], totals[at]))
   far = List.filled_by(items.size, at => height_of(:too_far, items[at], totals[at]))
   proof drops_are_conflicts(close, far, totals, items, gaps)
   too_close = nearest_drops(close, chosen)
   too_far = nearest_drops(far, chosen)
   List.filled_by(items.size, at => nearer(too_close[at], too_far[at], at))
-}
-
-// What the gaps before an item add up to, and how many of them have no most.
-pub data Total { least: i128 = 0, most: i128 = 0, open_gaps: Int = 0 }
-
-pub fn running_totals(gaps: [Gap]) -> List<Total> {
-  proved require every gap in gaps { gap.makes_sense() }
-  claim are_totals(result, gaps)
-
-  var totals: List<Total> = [Total {}]
-  for at, gap in gaps {
-    invariant totals.size == at + 1 and every i, total in totals { total.is_of(gaps[..i]) }
-
-    total = totals[at]
-    totals.push(Total {
-      least: total.least + gap.least,
-      most: total.most + (gap.most else 0),
-      open_gaps: total.open_gaps + if gap.most is none { 1 } else { 0 },
-    })
-  }
-
-  totals
 }
 
 // A range's sides, measured against the gaps before it so that any two can be compared. There's a

@@ -1,4 +1,9 @@
 import ./tests/pairs { all_conflicts }
+import ./totals { running_totals }
+
+fn rivals_of(chosen: [Bool], items: [Range], gaps: [Gap]) -> List<Size?> {
+  nearest_rivals(chosen, items, gaps, running_totals(gaps))
+}
 
 type Few = Int where 0 <= it <= 3
 
@@ -25,7 +30,7 @@ test "each rival is the nearest in a list of every conflict" (samples: [Sample; 
 
   chosen = samples[..].map(sample => sample.is_chosen)
   conflicts = all_conflicts(items, gaps)
-  for at, rival in nearest_rivals(chosen, items, gaps) {
+  for at, rival in rivals_of(chosen, items, gaps) {
     own = conflicts.filter(conflict => conflict.first == at or conflict.last == at)
     others = own.map(conflict => conflict.first + conflict.last - at).filter(other => chosen[other])
     expect rival == others.sorted_by(other => ((other - at).abs(), other)).first()
@@ -34,6 +39,6 @@ test "each rival is the nearest in a list of every conflict" (samples: [Sample; 
 
 test "a gap with no most reaches from one end of Int to the other" {
   items = [Range.exactly(Int.min_value()), Range.exactly(Int.max_value())]
-  expect nearest_rivals([true, true], items, [Gap {}]) == [none, none]
-  expect nearest_rivals([true, true], items, [Gap { most: Int.max_value() }]) == [1, 0]
+  expect rivals_of([true, true], items, [Gap {}]) == [none, none]
+  expect rivals_of([true, true], items, [Gap { most: Int.max_value() }]) == [1, 0]
 }

@@ -2,34 +2,6 @@
 
 part of rivals
 
-pub spec fn are_totals(totals: [Total], gaps: [Gap]) -> Bool {
-  totals.size == gaps.size + 1 and every i, total in totals { total.is_of(gaps[..i]) }
-}
-
-pub spec fn Total.is_of(self, gaps: [Gap]) -> Bool {
-  @least == least_total(gaps)
-    and @most == most_total(gaps)
-    and @open_gaps == gaps.count(gap => gap.most is none)
-    and 0 <= @least <= gaps.size * Int.max_value()
-    and 0 <= @most <= gaps.size * Int.max_value()
-}
-
-pub proof fn totals_subtract(before: Total, after: Total, gaps: [Gap], first: Int, last: Int) {
-  require 0 <= first <= last <= gaps.size, before.is_of(gaps[..first]), after.is_of(gaps[..last])
-  require every gap in gaps { gap.makes_sense() }
-
-  claim after.least - before.least == least_total(gaps[first..last])
-  claim after.most - before.most == most_total(gaps[first..last])
-  claim (after.open_gaps == before.open_gaps) == every i in first..last { gaps[i].most is not none }
-  claim before.open_gaps <= after.open_gaps and before.most <= after.most
-
-  prove gaps[..last] == gaps[..first] + gaps[first..last]
-}
-
-spec fn Total.is_in_range(self) -> Bool {
-  0 <= @least <= 1 << 111 and 0 <= @most <= 1 << 111 and 0 <= @open_gaps <= 1 << 48
-}
-
 // The two items may be given in either order.
 spec fn has_drop(a: Int, b: Int, heights: [Height]) -> Bool {
   0 <= min(a, b) < max(a, b) < heights.size
