@@ -2,19 +2,19 @@
 // unbounded side and a conflict mean for a caller, in terms of the ranges and gaps alone. The later
 // laws compare two calls, which a claim on the function can't do.
 
-import ./blame { blame }
-import ./bounds { bounds_of }
 import ./clues { Gap, Range, are_outermost_closed, is_valid, least_total, most_total, satisfies }
 import ./conflicts { Conflict }
-import ./estimates { core_of, estimate }
-import ./rounding {
+import ./dating/bounds { bounds_of }
+import ./dating/estimates { core_of, estimate }
+import ./dating/rounding {
   Step, limits_change_no_rounding, multiple_for, only_clues_stop_rounding, round_dating,
 }
-import ./trust { Trust, trusts_or_default }
+import ./dating/windows { tighten }
+import ./judging/blame { blame }
+import ./judging/trust { Trust, trusts_or_default }
+import ./judging/verdicts { kept_ranges, verdicts_of }
+import ./judging/ways { Evidence }
 import ./undated { Dated, date_with_gaps, judge_with_gaps }
-import ./verdicts { kept_ranges, verdicts_of }
-import ./ways { Evidence }
-import ./windows { tighten }
 
 // Each way to write a range allows the dates that its name says.
 pub proof fn ranges_mean_what_they_say(a: Int, b: Int, date: Int) {

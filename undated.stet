@@ -9,16 +9,16 @@ pub module
 must not panic
 
 import json { Json }
-import ./blame { blame, each_doubt_has_a_rival, is_reason }
-import ./bounds { bounds_of, is_limited_above, is_limited_below }
 import ./clues { is_possible, is_valid, is_well_formed, validate }
 import ./conflicts { check_for_conflicts, is_first_clash }
-import ./estimates { core_of, estimate }
-import ./rounding { round_dating }
-import ./trust { are_sensible, trusts_or_default, validate_trusts }
-import ./verdicts { certain_ranges, kept_ranges, verdicts_of }
-import ./ways { Evidence, kept_ranges_agree }
-import ./windows { sides_are_possible, tighten }
+import ./dating/bounds { bounds_of, is_limited_above, is_limited_below }
+import ./dating/estimates { core_of, estimate }
+import ./dating/rounding { round_dating }
+import ./dating/windows { sides_are_possible, tighten }
+import ./judging/blame { blame, each_doubt_has_a_rival, is_reason }
+import ./judging/trust { are_sensible, trusts_or_default, validate_trusts }
+import ./judging/verdicts { certain_ranges, kept_ranges, verdicts_of }
+import ./judging/ways { Evidence, kept_ranges_agree }
 
 pub type Range = clues.Range
 pub type Gap = clues.Gap

@@ -4,8 +4,8 @@ must not panic
 
 part proofs/curve
 
+import ../clues { Gap }
 import ./bends { Bend, Bends, Entry, are_at_least, are_at_most }
-import ./clues { Gap }
 import ./pace {
   Pace, at_least_size, at_most_size, beyond_any_gap, most_size, order_is_transitive, standstill,
 }

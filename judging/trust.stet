@@ -3,7 +3,7 @@
 must not panic
 
 import json { Json }
-import ./clues { Range }
+import ../clues { Range }
 
 // A level is what it costs to set the range aside, from 1 up. A certain range is never set aside.
 pub type Trust = level(Int) | certain

@@ -2,8 +2,8 @@
 
 must not panic
 
-import ./clues { Gap, Range, is_well_formed, only_ranges, satisfies }
-import ./conflicts { Conflict, check_for_conflicts, has_no_clash_before, is_first_clash }
+import ../clues { Gap, Range, is_well_formed, only_ranges, satisfies }
+import ../conflicts { Conflict, check_for_conflicts, has_no_clash_before, is_first_clash }
 import ./triage { triage_and_weigh }
 import ./ways { Evidence, Verdict, nothing_is_set_aside }
 

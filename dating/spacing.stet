@@ -9,7 +9,7 @@ must not panic
 
 part proofs/spacing
 
-import ./clues { Gap }
+import ../clues { Gap }
 import ./curve { Curve }
 import ./pace { Length, Pace, most_size, rounding_keeps_gap, standstill }
 import ./windows { Window }

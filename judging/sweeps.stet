@@ -8,11 +8,11 @@ must not panic
 
 part proofs/sweeps
 
-import ./clues { Gap, Range }
+import ../clues { Gap, Range }
 import ./costs {
   Passage, Piece, are_in_order, carry, charge, dawn, dusk, eternity, leads_to, offers,
 }
-import ./datings {
+import ./proofs/tolls {
   can_leave, can_reach, datings_give_ways_out, has_dating, has_way_out, more_reaches_too, toll,
   ways_out_give_datings,
 }

@@ -4,9 +4,9 @@ must not panic
 
 part proofs/weighing
 
-import ./clues { Range }
+import ../clues { Range }
 import ./costs { Piece, are_in_order, can_afford, dawn, dusk, is_affordable, offers }
-import ./datings {
+import ./proofs/tolls {
   can_leave, can_reach, datings_give_ways_out, has_dating, toll, ways_out_give_datings,
 }
 import ./sweeps { Sweep, cheapest_cost, high_of, low_of }

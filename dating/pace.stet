@@ -5,7 +5,7 @@
 
 must not panic
 
-import ./clues { Gap }
+import ../clues { Gap }
 
 // No two dates are this far apart, so it can stand for the most of a gap that has none.
 pub const beyond_any_gap: i128 = 1 << 64

@@ -4,8 +4,8 @@ must not panic
 
 part proofs/blame
 
-import ./clues { Gap, Range, is_well_formed }
-import ./conflicts { Conflict }
+import ../clues { Gap, Range, is_well_formed }
+import ../conflicts { Conflict }
 import ./rivals { is_as_near, nearest_rivals }
 import ./totals { Total, are_totals, running_totals, totals_subtract }
 import ./ways { Evidence, Verdict, are_in_conflict, cost_of_one_more }

@@ -1,4 +1,4 @@
-import ./tests/pairs { all_conflicts }
+import ../tests/pairs { all_conflicts }
 import ./totals { running_totals }
 
 fn rivals_of(chosen: [Bool], items: [Range], gaps: [Gap]) -> List<Size?> {

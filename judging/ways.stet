@@ -3,8 +3,8 @@
 
 part proofs/ways
 
-import ./clues { Gap, Range, is_well_formed }
-import ./conflicts { has_no_clash_before, miss }
+import ../clues { Gap, Range, is_well_formed }
+import ../conflicts { has_no_clash_before, miss }
 import ./trust { Trust, are_sensible }
 
 pub data Evidence { items: [Range], gaps: [Gap], trusts: [Trust] }

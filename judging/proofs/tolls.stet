@@ -1,13 +1,14 @@
-// Why the cheapest datings give the cheapest ways out. Nothing here runs.
+// Why the least that a dating pays in tolls is what the cheapest way out costs. The sweeps and the
+// weighing both rest on this.
 //
-// A dating here keeps to every gap, and pays for each range that it misses. Its dates may be beyond
-// the ends of Int.
+// A dating here keeps to every gap, and pays a toll for each range that it misses. Its dates may be
+// beyond the ends of Int.
 
-import ./clues { gaps_add_up, least_total }
-import ./conflicts { furthest, has_furthest }
-import ./costs { dawn, dusk }
-import ./trust { priceless }
-import ./ways { Evidence, are_in_conflict, cost_is_limited, cost_of_one_more }
+import ../../clues { gaps_add_up, least_total }
+import ../../conflicts { furthest, has_furthest }
+import ../costs { dawn, dusk }
+import ../trust { priceless }
+import ../ways { Evidence, are_in_conflict, cost_is_limited, cost_of_one_more }
 
 pub spec fn toll(evidence: Evidence, at: Int, date: Int) -> Int {
   if evidence.items[at].allows(date) { 0 } else { evidence.trusts[at].price() }

@@ -1,4 +1,4 @@
-import ./clues { Gap }
+import ../clues { Gap }
 import ./trust { Trust }
 
 fn cost(dates: [Int?], gap: Gap, trusts: [Trust]) -> i128 {

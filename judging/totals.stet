@@ -2,7 +2,7 @@
 
 must not panic
 
-import ./clues { Gap, least_total, most_total }
+import ../clues { Gap, least_total, most_total }
 
 // What the gaps before an item add up to, and how many of them have no most.
 pub data Total { least: i128 = 0, most: i128 = 0, open_gaps: Int = 0 }

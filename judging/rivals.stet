@@ -4,8 +4,8 @@ must not panic
 
 part proofs/rivals
 
-import ./clues { Gap, Range, is_well_formed }
-import ./conflicts { Reason }
+import ../clues { Gap, Range, is_well_formed }
+import ../conflicts { Reason }
 import ./costs { dawn, dusk }
 import ./totals { Total, are_totals, totals_subtract }
 import ./ways { are_in_conflict }

@@ -4,8 +4,8 @@
 
 must not panic
 
-import ./clues { Gap, Range, is_possible, is_valid, is_well_formed }
-import ./conflicts {
+import ../clues { Gap, Range, is_possible, is_valid, is_well_formed }
+import ../conflicts {
   OutOfRange, furthest, has_furthest, has_no_clash_before, is_first_clash, soonest,
 }
 

@@ -5,7 +5,7 @@ must not panic
 
 part proofs/triage
 
-import ./clues { only_ranges }
+import ../clues { only_ranges }
 import ./rivals { nearest_rivals }
 import ./totals { Total, are_totals, running_totals }
 import ./trust { Trust }

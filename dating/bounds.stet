@@ -2,7 +2,7 @@
 
 must not panic
 
-import ./clues { Gap, Range, is_well_formed }
+import ../clues { Gap, Range, is_well_formed }
 import ./windows { Window }
 
 pub fn bounds_of(windows: [Window], items: [Range], gaps: [Gap]) -> List<Range> {
