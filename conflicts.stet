@@ -4,6 +4,7 @@ must not panic
 
 import json { Json }
 import ./clues { Gap, Range, is_well_formed, least_total, most_total, satisfies }
+import ./magnitudes { beyond_any_total }
 
 // Whether two items' ranges are too close together for the least sizes of the gaps between them,
 // which includes being out of order, or too far apart for their greatest sizes.
@@ -52,7 +53,7 @@ pub OutOfRange is Shown {
 type Limit { source: Size, date: Int, gap_total: i128 = 0 }
 
 fn Limit.reach(self) -> i128 {
-  proved require 0 <= @gap_total <= 1 << 120
+  proved require 0 <= @gap_total <= beyond_any_total
 
   @date + @gap_total
 }
@@ -117,7 +118,7 @@ pub fn check_for_conflicts(items: [Range], gaps: [Gap]) fails Conflict {
 
 // Nothing is carried across a gap that has no such size.
 fn carry(limit: Limit?, size: Int?) -> Limit? {
-  proved require if limit is some(known) { 0 <= known.gap_total <= 1 << 120 }
+  proved require if limit is some(known) { 0 <= known.gap_total <= beyond_any_total }
 
   known = try limit
   Limit { ..known, gap_total: known.gap_total + try size }

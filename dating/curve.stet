@@ -5,10 +5,9 @@ must not panic
 part proofs/curve
 
 import ../clues { Gap }
+import ../magnitudes { beyond_any_gap }
 import ./bends { Bend, Bends, Entry, are_at_least, are_at_most }
-import ./pace {
-  Pace, at_least_size, at_most_size, beyond_any_gap, most_size, order_is_transitive, standstill,
-}
+import ./pace { Pace, at_least_size, at_most_size, most_size, order_is_transitive, standstill }
 
 // It rises from bottom to top in straight lines, which meet at bends.
 pub type Curve { pub readonly bottom: i128, pub readonly top: i128, bends: Bends = Bends() }

@@ -8,6 +8,7 @@ must not panic
 part proofs/estimates
 
 import ../clues { Gap, Range, are_outermost_closed, is_valid }
+import ../magnitudes { max_items }
 import ./pace { Direction, Length, Pace, half, rounding_keeps_gap }
 import ./spacing { is_spacing, spread }
 import ./windows { Window, are_linked, are_tight, follows_from, is_dating, leads_into }

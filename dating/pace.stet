@@ -6,9 +6,7 @@
 must not panic
 
 import ../clues { Gap }
-
-// No two dates are this far apart, so it can stand for the most of a gap that has none.
-pub const beyond_any_gap: i128 = 1 << 64
+import ../magnitudes { beyond_any_gap, beyond_any_total, max_count }
 
 // An amount of time for each unit of weight, as a fraction. At a given pace, a gap's size is the
 // pace times its weight, or else the nearest size that it allows.
@@ -45,6 +43,7 @@ pub fn Pace.is_below(self, other: Pace) -> Bool {
   other.weight.mul_div(rest, @weight, :floor) is some(scaled_rest) and scaled_rest < other_rest
 }
 
+// Two small paces can be cross-multiplied, since 66 bits and 60 fit in an i128.
 fn Pace.is_small(self) -> Bool { -(1 << 66) <= @time <= 1 << 66 and @weight <= 1 << 60 }
 
 fn Pace.split(self) -> (i128, i128) {
@@ -117,7 +116,7 @@ pub spec fn Length.is_within(self, count: Int, pace: Pace) -> Bool {
 }
 
 pub fn Length.add(edit self, gap: Gap, pace: Pace) {
-  proved require gap.makes_sense() and @is_within(1 << 56, pace)
+  proved require gap.makes_sense() and @is_within(max_count, pace)
   claim @scaled(pace) == (old self).scaled(pace) + pace.size_of(gap)
   claim every count: Size {
     if (old self).is_within(count, pace) { @is_within(count + 1, pace) }
@@ -135,7 +134,7 @@ pub fn Length.add(edit self, gap: Gap, pace: Pace) {
 // Adds a gap at the middle of its limits, or at its least if it has no most. It's counted in
 // halves, so the length has to be rounded at the pace `half`.
 pub fn Length.add_middle(edit self, gap: Gap) {
-  proved require gap.makes_sense() and @is_within(1 << 56, half)
+  proved require gap.makes_sense() and @is_within(max_count, half)
 
   claim half.fits(@scaled(half) - (old self).scaled(half), gap)
   claim every count: Size {
@@ -155,11 +154,11 @@ pub spec fn Direction.sign(self) -> Int {
 // The whole date that's nearest to this far from the anchor, or the earlier one on a tie. The pace
 // is the one at which the length's gaps were added.
 pub fn Length.date_from(self, anchor: Int, direction: Direction, pace: Pace) -> i128 {
-  proved require @is_within(1 << 56, pace)
+  proved require @is_within(max_count, pace)
   claim pace.rounds_to(anchor * pace.weight + direction.sign() * @scaled(pace), result)
 
   (whole, rest) = pace.split()
-  prove 0 <= @weight * whole <= 1 << 120 by { share_is_small(pace, whole, rest, @weight) }
+  prove 0 <= @weight * whole <= beyond_any_total by { share_is_small(pace, whole, rest, @weight) }
   base = @fixed + @weight * whole
   match direction {
     :backward => anchor - base - (@weight.mul_div(rest, pace.weight, :half_up) else never)
@@ -170,6 +169,6 @@ pub fn Length.date_from(self, anchor: Int, direction: Direction, pace: Pace) -> 
 proof fn share_is_small(pace: Pace, whole: Int, rest: Int, weight: Int) {
   require pace.splits_into(whole, rest),
     weight >= 0,
-    0 <= weight * pace.time <= (1 << 120) * pace.weight
-  claim 0 <= weight * whole <= 1 << 120
+    0 <= weight * pace.time <= beyond_any_total * pace.weight
+  claim 0 <= weight * whole <= beyond_any_total
 }

@@ -6,6 +6,7 @@ part proofs/rounding
 
 import ../clues { Gap, Range, gaps_add_up, is_valid, is_well_formed }
 import ../conflicts { has_no_clash_before, miss }
+import ../magnitudes { max_items }
 import ./windows { Window, are_tight, is_dating, lies_within, tighten }
 
 // Estimates are rounded to multiples of this, which is in the same unit as the dates.

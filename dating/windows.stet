@@ -8,6 +8,7 @@ import ../clues { Gap, Range, is_possible, is_valid, is_well_formed }
 import ../conflicts {
   OutOfRange, furthest, has_furthest, has_no_clash_before, is_first_clash, soonest,
 }
+import ../magnitudes { max_items }
 
 // A range whose open sides have been closed at the ends of Int.
 pub data Window { low: Int, high: Int }
@@ -183,6 +184,6 @@ pub proof fn sides_are_possible(windows: [Window], items: [Range], gaps: [Gap]) 
 }
 
 proof fn dates_are_possible(dates: [Int], items: [Range], gaps: [Gap]) {
-  require is_valid(dates, items, gaps), dates.size <= 1 << 48
+  require is_valid(dates, items, gaps), dates.size <= max_items
   claim every i, date in dates { is_possible(i, date, items, gaps) }
 }

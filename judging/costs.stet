@@ -5,15 +5,7 @@ must not panic
 
 part proofs/costs
 
-// Far beyond any date that a range and the gaps can lead to, so these stand for the open sides.
-pub const dawn: i128 = -(1 << 120)
-pub const dusk: i128 = (1 << 120) - 1
-
-// No two dates are this far apart, so it stands for the most of gaps that have none.
-pub const eternity: i128 = 1 << 121
-
-// No price or budget is more than this.
-pub const max_cost: i128 = 1 << 120
+import ../magnitudes { dawn, dusk, eternity, priceless }
 
 // The dates from low to high, which all cost the same.
 pub data Piece { low: i128, high: i128, cost: i128 }
@@ -92,7 +84,7 @@ fn overlay(edit pieces: List<Piece>, piece: Piece) {
 // Adds the price to each date outside low..=high, and drops those that it takes over the budget.
 pub fn charge(pieces: [Piece], low: i128, high: i128, price: i128, budget: i128) -> List<Piece> {
   proved require are_in_order(pieces) and dawn <= low <= high <= dusk
-  proved require 0 <= price <= max_cost and budget <= max_cost
+  proved require 0 <= price <= priceless and budget <= priceless
 
   claim are_in_order(result)
   claim every date: i128, cost: i128 {
@@ -194,4 +186,6 @@ pub spec fn are_in_order(pieces: [Piece]) -> Bool {
   }
 }
 
-spec fn Piece.makes_sense(self) -> Bool { dawn <= @low <= @high <= dusk and 0 <= @cost <= max_cost }
+spec fn Piece.makes_sense(self) -> Bool {
+  dawn <= @low <= @high <= dusk and 0 <= @cost <= priceless
+}

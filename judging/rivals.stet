@@ -6,7 +6,7 @@ part proofs/rivals
 
 import ../clues { Gap, Range, is_well_formed }
 import ../conflicts { Reason }
-import ./costs { dawn, dusk }
+import ../magnitudes { beyond_any_gap, dawn, dusk }
 import ./totals { Total, are_totals, totals_subtract }
 import ./ways { are_in_conflict }
 
@@ -31,14 +31,11 @@ pub fn nearest_rivals(chosen: [Bool], items: [Range], gaps: [Gap], totals: [Tota
 // drop between two items if the first one's as_first is above the last one's as_last.
 type Height { as_first: i128, as_last: i128 }
 
-// No two Ints are this far apart, so it stands for the most of a gap that has none.
-const open_gap: i128 = 1 << 64
-
 // Two items conflict for this reason exactly if there's a drop between these heights.
 fn height_of(reason: Reason, item: Range, total: Total) -> Height {
   proved require total.is_in_range()
 
-  most = total.most + total.open_gaps * open_gap
+  most = total.most + total.open_gaps * beyond_any_gap
   match reason {
     :too_close => Height {
       as_first: if item.earliest is some(date) { date - total.least } else { dawn },

@@ -9,14 +9,11 @@ must not panic
 part proofs/sweeps
 
 import ../clues { Gap, Range }
-import ./costs {
-  Passage, Piece, are_in_order, carry, charge, dawn, dusk, eternity, leads_to, offers,
-}
+import ../magnitudes { dawn, dusk, eternity, max_total, priceless }
+import ./costs { Passage, Piece, are_in_order, carry, charge, leads_to, offers }
 import ./proofs/tolls {
-  can_leave, can_reach, datings_give_ways_out, has_dating, has_way_out, more_reaches_too, toll,
-  ways_out_give_datings,
+  can_reach, datings_give_ways_out, more_reaches_too, toll, ways_out_give_datings,
 }
-import ./trust { priceless }
 import ./ways { Evidence, cost_is_limited }
 
 // What the ranges before an item cost, for each of that item's dates.
@@ -103,6 +100,8 @@ pub fn high_of(item: Range) -> i128 {
   if item.latest is some(date) { date } else { dusk }
 }
 
+const budget_growth = 16
+
 pub fn cheapest_cost(evidence: Evidence) -> i128 {
   proved require evidence.makes_sense() and evidence.items.size > 0
   proved require any set: List<Bool> { evidence.is_way_out(set) }
@@ -114,14 +113,14 @@ pub fn cheapest_cost(evidence: Evidence) -> i128 {
   // A small budget leaves few pieces, so a long list with few wrong dates is swept quickly.
   var budget: i128 = 1
   loop {
-    // No way out costs more than 1 << 111, so the search ends by then.
-    invariant 1 <= budget <= 1 << 115
-    decreases (1 << 115) - budget
+    // No way out costs more than max_total, so the search ends once the budget has passed that.
+    invariant 1 <= budget <= budget_growth * max_total
+    decreases budget_growth * max_total - budget
 
     var pieces = Sweep {}.moved_to(last, evidence, budget).pieces
     if evidence.items[last].is_known() { pieces = pay_for(last, pieces, evidence, budget) }
     proof last_pieces_are_ways_out(pieces, evidence, budget)
     if pieces.min_by(piece => piece.cost) is some(cheapest) { return cheapest.cost }
-    budget *= 16
+    budget *= budget_growth
   }
 }

@@ -3,6 +3,7 @@
 must not panic
 
 import ../clues { Gap, least_total, most_total }
+import ../magnitudes { max_items, max_total }
 
 // What the gaps before an item add up to, and how many of them have no most.
 pub data Total { least: i128 = 0, most: i128 = 0, open_gaps: Int = 0 }
@@ -39,7 +40,7 @@ pub spec fn Total.is_of(self, gaps: [Gap]) -> Bool {
 }
 
 pub spec fn Total.is_in_range(self) -> Bool {
-  0 <= @least <= 1 << 111 and 0 <= @most <= 1 << 111 and 0 <= @open_gaps <= 1 << 48
+  0 <= @least <= max_total and 0 <= @most <= max_total and 0 <= @open_gaps <= max_items
 }
 
 pub proof fn totals_subtract(before: Total, after: Total, gaps: [Gap], first: Int, last: Int) {

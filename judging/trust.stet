@@ -4,6 +4,7 @@ must not panic
 
 import json { Json }
 import ../clues { Range }
+import ../magnitudes { priceless }
 
 // A level is what it costs to set the range aside, from 1 up. A certain range is never set aside.
 pub type Trust = level(Int) | certain
@@ -42,9 +43,6 @@ pub fn validate_trusts(items: [Range], trusts: [Trust]) fails BadTrust {
     if items[at].is_known() and trust is :level(level) and level < 1 { fail :below_one(at) }
   }
 }
-
-// This is more than all the levels of the longest list add up to.
-pub const priceless: i128 = 1 << 120
 
 pub fn Trust.price(self) -> i128 {
   match self {

@@ -5,6 +5,7 @@ part proofs/ways
 
 import ../clues { Gap, Range, is_well_formed }
 import ../conflicts { has_no_clash_before, miss }
+import ../magnitudes { max_items }
 import ./trust { Trust, are_sensible }
 
 pub data Evidence { items: [Range], gaps: [Gap], trusts: [Trust] }
@@ -13,7 +14,7 @@ pub data Evidence { items: [Range], gaps: [Gap], trusts: [Trust] }
 pub type Verdict = kept | rejected | disputed
 
 pub spec fn Evidence.makes_sense(self) -> Bool {
-  is_well_formed(@items, @gaps) and are_sensible(@items, @trusts) and @items.size <= 1 << 48
+  is_well_formed(@items, @gaps) and are_sensible(@items, @trusts) and @items.size <= max_items
 }
 
 // Whether two items' own ranges conflict. They may be given in either order.

@@ -5,12 +5,12 @@ must not panic
 part proofs/weighing
 
 import ../clues { Range }
-import ./costs { Piece, are_in_order, can_afford, dawn, dusk, is_affordable, offers }
+import ../magnitudes { dawn, dusk, priceless }
+import ./costs { Piece, are_in_order, can_afford, is_affordable, offers }
 import ./proofs/tolls {
   can_leave, can_reach, datings_give_ways_out, has_dating, toll, ways_out_give_datings,
 }
 import ./sweeps { Sweep, cheapest_cost, high_of, low_of }
-import ./trust { priceless }
 import ./ways { Evidence, Verdict }
 
 // Each range is judged by a sweep of the items before it and a sweep of those after it, which is

@@ -29,7 +29,7 @@ spec fn signed_time(slot: Bend?) -> Int {
 // max_bulk to it, beyond the bulk of those that it replaces.
 spec fn bulk(slots: [Bend?]) -> Int { slots.sum(slot => bulk_of(slot)) }
 
-const max_bulk: i128 = 1 << 66
+const max_bulk: i128 = 4 * beyond_any_gap
 
 spec fn bulk_of(slot: Bend?) -> Int {
   bend = slot else return 0

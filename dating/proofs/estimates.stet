@@ -29,6 +29,6 @@ spec fn is_walk(
 }
 
 proof fn spacing_exists(dates: [Int], start: Int, end: Int, windows: [Window], gaps: [Gap]) {
-  require is_spacing(dates, start, end, windows, gaps), dates.size <= 1 << 48
+  require is_spacing(dates, start, end, windows, gaps), dates.size <= max_items
   claim any some_dates: List<Int> { is_spacing(some_dates, start, end, windows, gaps) }
 }

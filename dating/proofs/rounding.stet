@@ -10,7 +10,7 @@ pub proof fn only_clues_stop_rounding(
   items: [Range],
   gaps: [Gap],
 ) {
-  require is_well_formed(items, gaps), is_valid(dates, items, gaps), start < dates.size <= 1 << 48
+  require is_well_formed(items, gaps), is_valid(dates, items, gaps), start < dates.size <= max_items
 
   spec rounded = round_dating(dates, step, start, items, gaps)
   spec multiples = dates.map(date => multiple_for(date, step))
@@ -62,7 +62,7 @@ pub proof fn limits_change_no_rounding(
   limited: [Range],
   gaps: [Gap],
 ) {
-  require is_well_formed(items, gaps), is_valid(dates, items, gaps), start < dates.size <= 1 << 48
+  require is_well_formed(items, gaps), is_valid(dates, items, gaps), start < dates.size <= max_items
   require is_well_formed(limited, gaps), is_valid(dates, limited, gaps)
   require every i, item in items { limited[i].is_within(item) }
   require is_valid(round_dating(dates, step, start, items, gaps), limited, gaps)

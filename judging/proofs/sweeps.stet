@@ -82,7 +82,7 @@ proof fn last_pieces_are_ways_out(pieces: [Piece], evidence: Evidence, budget: I
 
   claim every set: List<Bool> {
     if evidence.is_way_out(set) {
-      0 <= evidence.cost(set) <= 1 << 111
+      0 <= evidence.cost(set) <= max_total
         and (evidence.cost(set) > budget
           or any piece in pieces { piece.cost <= evidence.cost(set) })
     }

@@ -6,8 +6,7 @@
 
 import ../../clues { gaps_add_up, least_total }
 import ../../conflicts { furthest, has_furthest }
-import ../costs { dawn, dusk }
-import ../trust { priceless }
+import ../../magnitudes { dawn, dusk, priceless }
 import ../ways { Evidence, are_in_conflict, cost_is_limited, cost_of_one_more }
 
 pub spec fn toll(evidence: Evidence, at: Int, date: Int) -> Int {
