@@ -1,13 +1,8 @@
+import ../tests/helpers { refusal, unknown }
+
 fn sides(items: [Range], gaps: [Gap]) -> List<(Int, Int)> {
   tighten(items, gaps).map(window => (window.low, window.high))
 }
-
-fn refusal(items: [Range], gap: Gap) -> Text {
-  _ = tighten(items, List.filled(items.size - 1, gap)) catch problem { return "{problem}" }
-  "accepted"
-}
-
-const unknown = Range.unknown()
 
 test "an empty list has no windows" { expect sides([], []).is_empty() }
 
@@ -21,7 +16,8 @@ test "dates may reach the ends of Int, but not pass them" {
   (bottom, top) = (Int.min_value(), Int.max_value())
   huge = Gap { least: top, most: top }
   expect sides([unknown; 3], [huge; 2]) == [(bottom, bottom + 1), (-1, 0), (top - 1, top)]
-  expect refusal([unknown; 4], huge) == "items 0 to 3 need dates that don't fit in an Int"
+  expect refusal(() => tighten([unknown; 4], [huge; 3]))
+    == "items 0 to 3 need dates that don't fit in an Int"
   expect tighten([Range.exactly(top), unknown], [Gap { least: 1 }]) fails OutOfRange {
     first: 0,
     last: 1,

@@ -1,30 +1,25 @@
-import undated { Conflict, Dated, Gap, Range }
-
-const unknown = Range.unknown()
-
-fn bounds(dated: [Dated]) -> List<Range> {
-  dated.map(item => Range { earliest: item.earliest, latest: item.latest })
-}
+import undated { Conflict, Gap, Range }
+import ./helpers { bounds_in, unknown }
 
 test "order alone carries a date to every item on each side" {
-  expect bounds(undated.date([unknown, Range.exactly(10), unknown, Range.between(5, 20), unknown]))
-    == [
-      Range.not_after(10),
-      Range.exactly(10),
-      Range.between(10, 20),
-      Range.between(10, 20),
-      Range.not_before(10),
-    ]
+  items = [unknown, Range.exactly(10), unknown, Range.between(5, 20), unknown]
+  expect bounds_in(undated.date(items)) == [
+    Range.not_after(10),
+    Range.exactly(10),
+    Range.between(10, 20),
+    Range.between(10, 20),
+    Range.not_before(10),
+  ]
 }
 
 test "with no dates, every item is unbounded" {
-  expect bounds(undated.date([unknown; 3], Gap { least: 1, most: 2 })) == [unknown; 3]
+  expect bounds_in(undated.date([unknown; 3], Gap { least: 1, most: 2 })) == [unknown; 3]
 }
 
 test "a most carries a bound outward, until a gap has none" {
   (open, closed) = (Gap { least: 1 }, Gap { least: 1, most: 3 })
   items = [unknown, unknown, Range.exactly(10), unknown, unknown]
-  expect bounds(undated.date_with_gaps(items, [open, closed, closed, open])) == [
+  expect bounds_in(undated.date_with_gaps(items, [open, closed, closed, open])) == [
     Range.not_after(8),
     Range.between(7, 9),
     Range.exactly(10),
@@ -35,7 +30,7 @@ test "a most carries a bound outward, until a gap has none" {
 
 test "a clue at an end of Int is still a bound" {
   everything = Range.between(Int.min_value(), Int.max_value())
-  expect bounds(undated.date([everything])) == [everything]
+  expect bounds_in(undated.date([everything])) == [everything]
 }
 
 test "an empty list has an empty answer" { expect undated.date([]).is_empty() }

@@ -1,15 +1,8 @@
 import undated { Dated, Gap, Range, Weight }
-
-const unknown = Range.unknown()
-
-fn on(date: Int) -> Range { Range.exactly(date) }
-
-fn estimates(items: [Range], gap: Gap = Gap {}) -> List<Int> {
-  undated.date(items, gap).map(item => item.estimate)
-}
+import ./helpers { estimates, estimates_in, on, unknown }
 
 fn weighted(items: [Range], weights: [Weight]) -> List<Int> {
-  undated.date_with_gaps(items, weights.map(weight => Gap { weight })).map(item => item.estimate)
+  estimates_in(undated.date_with_gaps(items, weights.map(weight => Gap { weight })))
 }
 
 test "items are spaced evenly between each pair of exact dates" {
@@ -66,7 +59,7 @@ test "a limit holds back the items that would pass it" {
 test "items on the way to a limit keep to their weights and gaps" {
   items = [on(100), on(110), unknown, Range.not_after(5000)]
   gaps = [Gap {}, Gap { weight: 3 }, Gap { least: 15 }]
-  expect undated.date_with_gaps(items, gaps).map(item => item.estimate) == [100, 110, 140, 155]
+  expect estimates_in(undated.date_with_gaps(items, gaps)) == [100, 110, 140, 155]
 }
 
 test "a limit that tightens an enclosed item's bound moves the start of its margin" {
@@ -95,7 +88,7 @@ test "the ends continue at the average pace, within their gaps" {
   items = [unknown, on(0), on(2), on(20), unknown, unknown]
   expect estimates(items) == [-10, 0, 2, 20, 30, 40]
   gaps = [Gap { most: 3 }, Gap {}, Gap {}, Gap { least: 15 }, Gap {}]
-  expect undated.date_with_gaps(items, gaps).map(item => item.estimate) == [-3, 0, 2, 20, 35, 45]
+  expect estimates_in(undated.date_with_gaps(items, gaps)) == [-3, 0, 2, 20, 35, 45]
 }
 
 test "a gap of known size counts toward the pace" {
@@ -158,8 +151,8 @@ test "a long list is spaced in good time, even if every item is held back by its
 
 test "a margin can leave an estimate on the edge of its range" {
   expect estimates([Range.between(1800, 1809)]) == [1804]
-  dated = undated.date([Range.between(1800, 1809), Range.between(1900, 1909)], step: each(1, 10))
-  expect dated.map(item => item.estimate) == [1809, 1900]
+  expect estimates([Range.between(1800, 1809), Range.between(1900, 1909)], step: each(1, 10))
+    == [1809, 1900]
 }
 
 test "a weight is a whole number from 1 up" {

@@ -1,6 +1,7 @@
 // Compares the package with a model that lists every valid dating of a small problem.
 
 import undated { Conflict, Gap, Range }
+import ./helpers { estimates_in }
 
 type Small = Int where 0 <= it <= 3
 type SmallDate = Int where -3 <= it <= 3
@@ -78,7 +79,7 @@ test "the answer agrees with a list of every valid dating" (
     return
   }
 
-  estimates = dated.map(item => item.estimate)
+  estimates = estimates_in(dated)
   expect datings.any(dating => dating[..items.size] == estimates)
   for at, item in dated {
     dates = datings.map(dating => dating[at])

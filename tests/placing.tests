@@ -2,7 +2,8 @@
 // numbers". The model takes each item's bounds from the package, since those are proved, and shares
 // no code with it.
 
-import undated { Dated, Gap, Range, Step }
+import undated { Gap, Range, Step }
+import ./helpers { bounds_in, estimates_in }
 
 const most_items = 7
 
@@ -92,22 +93,18 @@ test "an outermost limit that the estimates keep to changes none of them" (
 
   after = undated.date_with_gaps(limited, gaps, step)
   if bounds_in(after[first..=last]) == bounds_in(before[first..=last]) {
-    expect after.map(item => item.estimate) == before.map(item => item.estimate)
+    expect estimates_in(after) == estimates_in(before)
   }
-}
-
-fn bounds_in(dated: [Dated]) -> List<Range> {
-  dated.map(item => Range { earliest: item.earliest, latest: item.latest })
 }
 
 fn expect_as_modeled(items: [Range], gaps: [Gap]) {
   dated = undated.date_with_gaps(items, gaps)
   placed = model(items, gaps, bounds_in(dated))
-  expect dated.map(item => item.estimate) == placed
+  expect estimates_in(dated) == placed
   for step in [2, 3, 10, 25] {
     stepped = undated.date_with_gaps(items, gaps, step)
     expect bounds_in(stepped) == bounds_in(dated)
-    expect stepped.map(item => item.estimate) == rounded(placed, step, items, gaps)
+    expect estimates_in(stepped) == rounded(placed, step, items, gaps)
   }
 }
 

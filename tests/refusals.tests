@@ -1,9 +1,8 @@
 // Which clues a refusal names, when there are several that it could.
 
 import undated { BadClue, Conflict, Gap, OutOfRange, Range }
+import ./helpers { unknown }
 import ./pairs { all_conflicts }
-
-const unknown = Range.unknown()
 
 test "a bad clue is named by its position, though a later one is bad too" {
   at = each(0..3)

@@ -2,12 +2,13 @@
 
 import json { Json }
 import undated { BadClue, BadTrust, Conflict, Dated, Judged, OutOfRange, Range }
+import ./helpers { on_each }
 
 // A type of the caller's own, with the answers in it.
 data Archive is Json { letters: List<Judged> }
 
 test "a judged box is written as JSON, and read back equal" {
-  letters = undated.judge([1850, 1891, 1853, 1854].map(year => Range.exactly(year)))
+  letters = undated.judge(on_each([1850, 1891, 1853, 1854]))
   saved = json.encode(Archive { letters })
   expect json.decode<Archive>(saved).letters == letters
 
@@ -48,7 +49,7 @@ test "a conflict's total reads back even if it's more than an Int holds" {
 }
 
 test "a bound or a conflict that's none is left out" {
-  judged = undated.judge([1860, 1851, 1852].map(year => Range.exactly(year)))
+  judged = undated.judge(on_each([1860, 1851, 1852]))
   expect json.encode(judged[0].dated) == `{"latest":1851,"estimate":1850}`
   expect json.encode(judged[1])
     == `{"verdict":"kept","dated":{"earliest":1851,"latest":1851,"estimate":1851}}`
