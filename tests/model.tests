@@ -2,19 +2,7 @@
 
 import undated { Conflict, Gap, Range }
 import ./helpers { estimates_in }
-
-type Small = Int where 0 <= it <= 3
-type SmallDate = Int where -3 <= it <= 3
-
-// An item's range, and the gap after it.
-type Sample {
-  date: SmallDate,
-  earlier: Small?,
-  later: Small?,
-  least: Int where 0 <= it <= 1,
-  longer: Small?,
-  extra_weight: Small,
-}
+import ./samples { Sample, UpTo, clues_of }
 
 // No finite bound of four samples is further from 0 than this: a date of 6, and three gaps of 4.
 const furthest_bound = 18
@@ -58,19 +46,12 @@ fn expect_to_blame(conflict: Conflict, items: [Range], gaps: [Gap]) {
 }
 
 test "the answer agrees with a list of every valid dating" (
-  samples: [Sample; 4],
-  gap_count: Small,
+  samples: [Sample<6, 3, 1>; 4],
+  extra_weights: [UpTo<3>; 3],
+  gap_count: UpTo<3>,
 ) {
-  items = samples[..gap_count + 1].map(sample => Range {
-    earliest: sample.earlier.map(room => sample.date - room),
-    latest: sample.later.map(room => sample.date + room),
-  })
-
-  gaps = samples[..gap_count].map(sample => Gap {
-    least: sample.least,
-    most: sample.longer.map(room => sample.least + room),
-    weight: 1 + sample.extra_weight,
-  })
+  (items, unweighted) = clues_of(samples[..gap_count + 1], origin: -3)
+  gaps = List.filled_by(gap_count, at => Gap { ..unweighted[at], weight: 1 + extra_weights[at] })
 
   datings = all_datings(items, gaps)
   dated = undated.date_with_gaps(items, gaps) catch Conflict(conflict) {

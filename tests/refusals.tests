@@ -3,6 +3,7 @@
 import undated { BadClue, Conflict, Gap, OutOfRange, Range }
 import ./helpers { unknown }
 import ./pairs { all_conflicts }
+import ./samples { Sample, clues_of }
 
 test "a bad clue is named by its position, though a later one is bad too" {
   at = each(0..3)
@@ -35,11 +36,6 @@ test wording {
   :backward_gap(5)   => "gap 5's least size is more than its most"
 }
 
-type Few = Int where 0 <= it <= 2
-
-// An item's range, and the gap after it. The numbers are small so that ties are common.
-type Sample { date: Int where 0 <= it <= 6, earlier: Few?, later: Few?, least: Few, longer: Few? }
-
 // Whether the least gaps carry some item's own clue beyond an end of Int.
 fn runs_out_of_int(items: [Range], gaps: [Gap]) -> Bool {
   for at, item in items {
@@ -52,19 +48,11 @@ fn runs_out_of_int(items: [Range], gaps: [Gap]) -> Bool {
 }
 
 test "the conflict that's named ends first, misses by the most, and is nearest" (
-  samples: [Sample; 6],
+  samples: [Sample<6, 2, 2>; 6],
 ) {
   // The ranges lie between -2 and 8, so the last two origins put them right at the ends of Int.
   origin = each(0, Int.min_value() + 2, Int.max_value() - 8)
-  items = samples[..].map(sample => Range {
-    earliest: sample.earlier.map(room => origin + sample.date - room),
-    latest: sample.later.map(room => origin + sample.date + room),
-  })
-
-  gaps = samples[..5].map(sample => Gap {
-    least: sample.least,
-    most: sample.longer.map(room => sample.least + room),
-  })
+  (items, gaps) = clues_of(samples, origin)
 
   ranked = all_conflicts(items, gaps).sorted_by(conflict => {
     miss = (conflict.last_date - conflict.first_date - Int(conflict.gap_total)).abs()

@@ -2,19 +2,9 @@
 
 import undated { Conflict, Gap, OutOfRange, Range, Step, Trust, Verdict }
 import ./pairs { all_conflicts }
+import ./samples { Sample, UpTo, clues_of }
 
-type Few = Int where 0 <= it <= 2
 type SampleTrust = one | two | three | largest | certain
-
-// An item's range and trust, and the gap after it. The numbers are small so that ties are common.
-type Sample {
-  date: Int where 0 <= it <= 12,
-  earlier: Few?,
-  later: Few?,
-  trust: SampleTrust,
-  least: Few,
-  longer: Few?,
-}
 
 table trust_of(trust: SampleTrust) -> Trust {
   :one     => :level(1)
@@ -107,23 +97,19 @@ fn expect_as_modeled(items: [Range], gaps: [Gap], trusts: [Trust], step: Step = 
   }
 }
 
-test "the answer agrees with a list of every way out" (samples: [Sample; 8], dropped: Few) {
+test "the answer agrees with a list of every way out" (
+  samples: [Sample<12, 2, 2>; 8],
+  sample_trusts: [SampleTrust; 8],
+  dropped: UpTo<2>,
+) {
   // The ranges lie between -2 and 14, so the last two origins put them right at the ends of Int.
   origin = each(0, Int.min_value() + 2, Int.max_value() - 14)
-  used = samples[dropped * 3..]
-  items = used.map(sample => Range {
-    earliest: sample.earlier.map(room => origin + sample.date - room),
-    latest: sample.later.map(room => origin + sample.date + room),
-  })
+  (items, gaps) = clues_of(samples[dropped * 3..], origin)
+  trusts = sample_trusts[dropped * 3..].map(trust_of)
 
-  gaps = used[1..].map(sample => Gap {
-    least: sample.least,
-    most: sample.longer.map(room => sample.least + room),
-  })
-
-  expect_as_modeled(items, gaps, used.map(sample => trust_of(sample.trust)))
+  expect_as_modeled(items, gaps, trusts)
   expect_as_modeled(items, gaps, List.filled(items.size, Trust.level(1)))
-  expect_as_modeled(items, gaps, used.map(sample => trust_of(sample.trust)), step: 4)
+  expect_as_modeled(items, gaps, trusts, step: 4)
 }
 
 table End | date: Int {
