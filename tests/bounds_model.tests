@@ -1,4 +1,4 @@
-// Compares the package with a model that lists every valid dating of a small problem.
+// Compares the bounds and conflicts with a model that lists every valid dating of a small problem.
 
 import undated { Conflict, Gap, Range }
 import ./helpers { estimates_in }

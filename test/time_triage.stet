@@ -1,5 +1,6 @@
-// Judges long boxes in which few ranges are really in doubt. Each has to take about as long as it
-// does once its conflicts are gone.
+// Times the judging of long boxes in which the triage leaves few ranges to weigh. Each has to take
+// about as long as it does once its conflicts are gone. judge_at_scale.stet has the boxes in which
+// many are weighed.
 
 import random { Rng }
 import tasks

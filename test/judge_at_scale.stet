@@ -1,5 +1,5 @@
-// Judges lists of the sizes that README.md gives. A step that took cubic time wouldn't finish the
-// short ones, and one that took quadratic time wouldn't finish the long ones.
+// Checks the verdicts of large boxes, most of which have thousands of ranges to weigh. Nothing is
+// timed, but a cubic method wouldn't finish the short ones, nor a quadratic one the long ones.
 
 import undated { Gap, Range, Trust, Verdict }
 
