@@ -4,12 +4,10 @@
 
 import ./clues { Gap, Range, are_outermost_closed, is_valid, least_total, most_total, satisfies }
 import ./conflicts { Conflict }
-import ./dating/bounds { bounds_of }
-import ./dating/estimates { core_of, estimate }
+import ./dating/estimates { place }
 import ./dating/rounding {
   Step, limits_change_no_rounding, multiple_for, only_clues_stop_rounding, round_dating,
 }
-import ./dating/windows { tighten }
 import ./judging/blame { blame }
 import ./judging/trust { Trust, trusts_or_default }
 import ./judging/verdicts { kept_ranges, verdicts_of }
@@ -92,21 +90,19 @@ pub proof fn enclosed_estimates_go_by_bounds(
   if date_with_gaps(items, gaps) returns a
       and date_with_gaps(others, gaps) returns b
       and have_same_bounds(a, b, first, last) {
-    (ours, theirs) = (tighten(items, gaps), tighten(others, gaps))
+    (ours, theirs) = (place(items, gaps), place(others, gaps))
     prove every i in first..last + 1 {
-      a[i].earliest == ours[i].low and a[i].latest == ours[i].high
+      a[i].earliest == ours.windows[i].low and a[i].latest == ours.windows[i].high
     }
 
     prove every i in first..last + 1 {
-      b[i].earliest == theirs[i].low and b[i].latest == theirs[i].high
+      b[i].earliest == theirs.windows[i].low and b[i].latest == theirs.windows[i].high
     }
 
-    prove ours[first..last + 1] == theirs[first..last + 1]
-    our_dates = estimate(items, gaps, ours, bounds_of(ours, items, gaps))
-    their_dates = estimate(others, gaps, theirs, bounds_of(theirs, others, gaps))
-    prove our_dates[first..last + 1] == their_dates[first..last + 1]
-    prove estimates_in(a) == our_dates
-    prove estimates_in(b) == their_dates
+    prove ours.windows[first..last + 1] == theirs.windows[first..last + 1]
+    prove ours.estimates[first..last + 1] == theirs.estimates[first..last + 1]
+    prove estimates_in(a) == ours.estimates
+    prove estimates_in(b) == theirs.estimates
   }
 }
 
@@ -138,13 +134,12 @@ pub proof fn kept_limits_change_no_rounding(
       and date_with_gaps(items, gaps, step) returns a
       and date_with_gaps(limited, gaps, step) returns b
       and satisfies(estimates_in(a), limited, gaps) {
-    (ours, theirs) = (tighten(items, gaps), tighten(limited, gaps))
-    dates = estimate(items, gaps, ours, bounds_of(ours, items, gaps))
-    their_dates = estimate(limited, gaps, theirs, bounds_of(theirs, limited, gaps))
+    (ours, theirs) = (place(items, gaps), place(limited, gaps))
+    dates = ours.estimates
     prove estimates_in(plain) == dates
-    prove estimates_in(limited_plain) == their_dates
-    prove their_dates == dates
-    prove core_of(items).0 == first and core_of(limited).0 == first
+    prove estimates_in(limited_plain) == theirs.estimates
+    prove theirs.estimates == dates
+    prove ours.core.first == first and theirs.core.first == first
     prove estimates_in(a) == round_dating(dates, step, first, items, gaps)
     prove estimates_in(b) == round_dating(dates, step, first, limited, gaps)
     limits_change_no_rounding(dates, step, first, items, limited, gaps)
@@ -241,9 +236,8 @@ pub proof fn step_rounds_estimates(items: [Range], gaps: [Gap], step: Step) {
   }
 
   if date_with_gaps(items, gaps) returns plain and date_with_gaps(items, gaps, step) returns dated {
-    windows = tighten(items, gaps)
-    dates = estimate(items, gaps, windows, bounds_of(windows, items, gaps))
-    start = core_of(items).0
+    placed = place(items, gaps)
+    (dates, start) = (placed.estimates, placed.core.first)
     prove estimates_in(plain) == dates
     prove estimates_in(dated) == round_dating(dates, step, start, items, gaps)
     prove plain.map(item => multiple_for(item.estimate, step))

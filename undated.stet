@@ -11,10 +11,10 @@ must not panic
 import json { Json }
 import ./clues { is_possible, is_valid, is_well_formed, validate }
 import ./conflicts { check_for_conflicts, is_first_clash }
-import ./dating/bounds { bounds_of, is_limited_above, is_limited_below }
-import ./dating/estimates { core_of, estimate }
+import ./dating/bounds { is_limited_above, is_limited_below }
+import ./dating/estimates { place }
 import ./dating/rounding { round_dating }
-import ./dating/windows { sides_are_possible, tighten }
+import ./dating/windows { sides_are_possible }
 import ./judging/blame { blame, each_doubt_has_a_rival, is_reason }
 import ./judging/trust { are_sensible, trusts_or_default, validate_trusts }
 import ./judging/verdicts { certain_ranges, kept_ranges, verdicts_of }
@@ -130,14 +130,12 @@ pub fn date_with_gaps(items: [Range], gaps: [Gap], step: Step = 1) -> List<Dated
 
   validate(items, gaps)
   check_for_conflicts(items, gaps)
-  windows = tighten(items, gaps)
-  proof sides_are_possible(windows, items, gaps)
-  bounds = bounds_of(windows, items, gaps)
-  unrounded = estimate(items, gaps, windows, bounds)
-  estimates = round_dating(unrounded, step, core_of(items).0, items, gaps)
+  placed = place(items, gaps)
+  proof sides_are_possible(placed.windows, items, gaps)
+  estimates = round_dating(placed.estimates, step, placed.core.first, items, gaps)
   List.filled_by(items.size, at => Dated {
-    earliest: bounds[at].earliest,
-    latest: bounds[at].latest,
+    earliest: placed.bounds[at].earliest,
+    latest: placed.bounds[at].latest,
     estimate: estimates[at],
   })
 }

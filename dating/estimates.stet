@@ -7,78 +7,79 @@ must not panic
 
 part proofs/estimates
 
-import ../clues { Gap, Range, are_outermost_closed, is_valid }
+import ../clues { Gap, Range, are_outermost_closed, is_valid, is_well_formed }
+import ../conflicts { OutOfRange, has_no_clash_before }
 import ../magnitudes { max_items }
+import ./bounds { bounds_of }
 import ./pace { Direction, Length, Pace, half, rounding_keeps_gap }
 import ./spacing { is_spacing, spread }
-import ./windows { Window, are_linked, are_tight, follows_from, is_dating, leads_into }
+import ./windows { Window, are_linked, are_tight, follows_from, is_dating, leads_into, tighten }
 
-pub fn estimate(items: [Range], gaps: [Gap], windows: [Window], bounds: [Range]) -> List<Int> {
+// The core's first and last items. If clues enclose nothing, one item stands in for it.
+pub data Core { first: Size, last: Size }
+
+// All that's worked out for a list before a step rounds its estimates.
+pub data Placement { windows: List<Window>, bounds: List<Range>, core: Core, estimates: List<Int> }
+
+pub fn place(items: [Range], gaps: [Gap]) -> Placement fails OutOfRange {
+  proved require is_well_formed(items, gaps)
+  proved require has_no_clash_before(:conflict, items.size, items, gaps)
+
+  windows = tighten(items, gaps)
+  bounds = bounds_of(windows, items, gaps)
+  core = core_of(items)
+  estimates = estimate(core, items, gaps, windows, bounds)
+  Placement { windows, bounds, core, estimates }
+}
+
+fn estimate(
+  core: Core,
+  items: [Range],
+  gaps: [Gap],
+  windows: [Window],
+  bounds: [Range],
+) -> List<Int> {
   proved require are_tight(windows, items, gaps) and bounds.size == items.size
+  proved require items.is_empty() or core.first <= core.last < items.size
 
   claim is_valid(result, items, gaps)
-  claim if not items.is_empty() { result == propose(items, gaps, windows, bounds) }
 
-  // The items between two closed ranges are spaced from their own windows and gaps alone.
-  claim every first: Int, last: Int {
-    if are_outermost_closed(first, last, items) {
-      result[first..last + 1] == spread_core(windows[first..last + 1], gaps[first..last])
-    }
+  // The items of the core are spaced from their own windows and gaps alone.
+  claim if core.first < core.last < items.size {
+    result[core.first..core.last + 1]
+      == spread_core(windows[core.first..core.last + 1], gaps[core.first..core.last])
   }
 
   if items.is_empty() { return [] }
-
-  // The proposal is proved to be valid already, so this loop moves nothing. It's here so that a
-  // valid answer doesn't depend on the long proof of the spacing's arithmetic.
-  proposal = propose(items, gaps, windows, bounds)
-  var dates: List<Int> = [windows[0].nearest(proposal[0])]
-  for at, gap in gaps {
-    invariant if is_dating(proposal, windows, gaps) { dates == proposal[..at + 1] }
-
-    // These hold whatever was proposed.
-    invariant dates.size == at + 1 and every i in 0..at + 1 { windows[i].has(dates[i]) }
-    invariant every i in 0..at { gaps[i].allows(dates[i + 1] - dates[i]) }
-
-    dates.push(windows[at + 1].after(dates[at], gap).nearest(proposal[at + 1]))
-  }
-
-  dates
-}
-
-fn propose(items: [Range], gaps: [Gap], windows: [Window], bounds: [Range]) -> List<Int> {
-  proved require are_tight(windows, items, gaps) and bounds.size == items.size and items.size > 0
-  claim is_dating(result, windows, gaps)
-
-  (first, last) = core_of(items)
-  core: List<Int> = if first == last {
+  Core { first, last } = core
+  enclosed: List<Int> = if first == last {
     [windows[first].nearest(middle_of(bounds[first]))]
   } else {
     spread_core(windows[first..last + 1], gaps[first..last])
   }
 
-  pace = average_pace(core, gaps[first..last])
-  leading = spread_leading(core[0], pace, windows[..first], gaps[..first])
-  trailing = spread_trailing(core[core.size - 1], pace, windows[last + 1..], gaps[last..])
-  leading + core + trailing
+  pace = average_pace(enclosed, gaps[first..last])
+  leading = spread_leading(enclosed[0], pace, windows[..first], gaps[..first])
+  trailing = spread_trailing(enclosed[enclosed.size - 1], pace, windows[last + 1..], gaps[last..])
+  leading + enclosed + trailing
 }
 
-// Returns the core's first and last items. If clues enclose nothing, one item stands in for it.
-pub fn core_of(items: [Range]) -> (Size, Size) {
-  claim if items.size > 0 { result.0 <= result.1 < items.size }
+fn core_of(items: [Range]) -> Core {
+  claim if items.size > 0 { result.first <= result.last < items.size }
   claim every first: Int, last: Int {
-    if are_outermost_closed(first, last, items) { result.0 == first and result.1 == last }
+    if are_outermost_closed(first, last, items) { result.first == first and result.last == last }
   }
 
   if items.find_where(is_closed) is some(first_closed)
       and items.find_last_where(is_closed) is some(last_closed)
       and first_closed < last_closed {
-    return (first_closed, last_closed)
+    return Core { first: first_closed, last: last_closed }
   }
 
   // With fewer than two closed ranges there's no other pace to go by, so one-sided clues count.
   last = items.find_last_where(item => item.latest is not none) else 0
   first = items.find_where(item => item.earliest is not none) else last
-  (first, max(first, last))
+  Core { first, last: max(first, last) }
 }
 
 fn is_closed(item: Range) -> Bool { item.earliest is not none and item.latest is not none }

@@ -1,6 +1,3 @@
-import ./bounds { bounds_of }
-import ./windows { tighten }
-
 // An item's true date, and how much room the clues leave around it and the gap before it.
 type Sample {
   date: Int,
@@ -26,7 +23,9 @@ fn gap_around(size: i128, sample: Sample) -> Gap {
   }
 }
 
-test "the proposal needs no repair, with numbers of any size" (unsorted: List<Sample>) {
+test "the estimates keep to every window and gap, with numbers of any size" (
+  unsorted: List<Sample>,
+) {
   if unsorted.is_empty() { return }
   samples = unsorted.sorted_by(sample => sample.date)
   items = samples.map(range_around)
@@ -35,7 +34,11 @@ test "the proposal needs no repair, with numbers of any size" (unsorted: List<Sa
     at => gap_around(i128(samples[at + 1].date) - samples[at].date, samples[at + 1]),
   )
 
-  windows = tighten(items, gaps)
-  bounds = bounds_of(windows, items, gaps)
-  expect estimate(items, gaps, windows, bounds) == propose(items, gaps, windows, bounds)
+  Placement { windows, estimates, .. } = place(items, gaps)
+  expect estimates.size == items.size
+  for at, date in estimates { expect windows[at].low <= date <= windows[at].high }
+  for at, gap in gaps {
+    size = i128(estimates[at + 1]) - estimates[at]
+    expect gap.least <= size and if gap.most is some(most) { size <= most } else { true }
+  }
 }
