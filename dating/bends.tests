@@ -1,9 +1,9 @@
-type Step = add(u8) | remove_lowest | remove_highest
+type Action = add(u8) | remove_lowest | remove_highest
 
-test "bends leave from both ends in the order of a sorted list" (steps: List<Step>) {
+test "bends leave from both ends in the order of a sorted list" (actions: List<Action>) {
   var bends = Bends(), times = List<i128>()
-  for step in steps {
-    match step {
+  for action in actions {
+    match action {
       :add(time) => {
         bends.add(Bend { pace: Pace { time, weight: 1 }, sign: 1 })
         times = (times + [i128(time)]).sorted()

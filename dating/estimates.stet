@@ -11,7 +11,7 @@ import ../clues { Gap, Range, are_outermost_closed, is_valid, is_well_formed }
 import ../conflicts { OutOfRange, has_no_clash_before }
 import ../magnitudes { max_items }
 import ./bounds { bounds_of }
-import ./pace { Direction, Length, Pace, half, rounding_keeps_gap }
+import ./pace { Direction, Length, Pace, half, whole_dates_keep_gap }
 import ./spacing { is_spacing, spread }
 import ./windows { Window, are_linked, are_tight, follows_from, is_dating, leads_into, tighten }
 
@@ -95,8 +95,9 @@ fn middle_of(range: Range) -> Int {
 
 fn midpoint(low: Int, high: Int) -> Int { Int((i128(low) + high).floor_div(2)) }
 
-// A margin at each end keeps the outer items off the edges, so that three letters from one year
-// divide it into quarters.
+// The margin at each end is spaced as one more gap, so three letters from one year divide it into
+// quarters. If the outer windows are far apart, the gaps between them take it all, which leaves
+// those items on their inner edges.
 fn spread_core(windows: [Window], gaps: [Gap]) -> List<Int> {
   proved require gaps.size > 0 and windows.size == gaps.size + 1
   proved require every i, gap in gaps { are_linked(windows[i], gap, windows[i + 1]) }
@@ -174,7 +175,7 @@ fn extrapolate(
 
     wanted = from_anchor.date_from(anchor, direction, pace)
     proof if direction is :forward {
-      rounding_keeps_gap(
+      whole_dates_keep_gap(
         pace,
         anchor * pace.weight + length,
         date,
@@ -183,7 +184,7 @@ fn extrapolate(
         gap,
       )
     } else {
-      rounding_keeps_gap(
+      whole_dates_keep_gap(
         pace,
         anchor * pace.weight - from_anchor.scaled(pace),
         wanted,

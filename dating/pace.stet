@@ -90,7 +90,7 @@ pub spec fn Pace.rounds_to(self, scaled: Int, date: Int) -> Bool {
 }
 
 // If two scaled dates are a size apart that the gap allows, so are the dates that they round to.
-pub proof fn rounding_keeps_gap(
+pub proof fn whole_dates_keep_gap(
   pace: Pace,
   from: Int,
   from_date: Int,

@@ -11,7 +11,7 @@ part proofs/spacing
 
 import ../clues { Gap }
 import ./curve { Curve }
-import ./pace { Length, Pace, most_size, rounding_keeps_gap, standstill }
+import ./pace { Length, Pace, most_size, whole_dates_keep_gap, standstill }
 import ./windows { Window }
 
 // Returns a date for each window. The gaps run from start, through the windows, to end. Dates are
@@ -77,8 +77,8 @@ pub fn spread(start: Int, end: Int, windows: [Window], gaps: [Gap]) -> List<Int>
     prove limits[at].are_right_at(pace, curves[at], gaps[at], windows[at], curves[at + 1])
     to_anchor.add(gaps[at + 1], pace)
     date = to_anchor.date_from(anchor, :backward, pace)
-    proof rounding_keeps_window(pace, exact, date, windows[at])
-    proof rounding_keeps_gap(
+    proof whole_date_keeps_window(pace, exact, date, windows[at])
+    proof whole_dates_keep_gap(
       pace,
       exact,
       date,
@@ -88,12 +88,12 @@ pub fn spread(start: Int, end: Int, windows: [Window], gaps: [Gap]) -> List<Int>
     )
     dates[at] = Int(date)
     if limits[at].passed_by(pace) is some(limit) {
-      proof rounding_keeps_window(pace, exact, date, Window {
+      proof whole_date_keeps_window(pace, exact, date, Window {
         low: windows[at].low,
         high: windows[at].low,
       })
 
-      proof rounding_keeps_window(pace, exact, date, Window {
+      proof whole_date_keeps_window(pace, exact, date, Window {
         low: windows[at].high,
         high: windows[at].high,
       })
@@ -108,7 +108,7 @@ pub fn spread(start: Int, end: Int, windows: [Window], gaps: [Gap]) -> List<Int>
     spec springs = [spring] + springs
   }
 
-  proof rounding_keeps_gap(
+  proof whole_dates_keep_gap(
     pace,
     start * pace.weight,
     start,

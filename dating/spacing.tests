@@ -24,23 +24,30 @@ type Few = Int where 0 <= it <= 12
 type SmallWeight = Int where 1 <= it <= 3
 
 // A gap's true size, and how much room the clues leave around that and the next item's true date.
-type Step { size: Few, shorter: Few, longer: Few?, earlier: Few?, later: Few?, weight: SmallWeight }
+type Sample {
+  size: Few,
+  shorter: Few,
+  longer: Few?,
+  earlier: Few?,
+  later: Few?,
+  weight: SmallWeight,
+}
 
 type Row { end: Int, windows: List<Window>, gaps: List<Gap> }
 
-fn row_of(steps: [Step], scale: Int) -> Row {
+fn row_of(samples: [Sample], scale: Int) -> Row {
   var row = Row { end: 0, windows: [], gaps: [] }
-  for step in steps {
-    row.end += step.size * scale
+  for sample in samples {
+    row.end += sample.size * scale
     row.gaps.push(Gap {
-      least: max(step.size - step.shorter, 0) * scale,
-      most: step.longer.map(longer => (step.size + longer) * scale),
-      weight: step.weight,
+      least: max(sample.size - sample.shorter, 0) * scale,
+      most: sample.longer.map(longer => (sample.size + longer) * scale),
+      weight: sample.weight,
     })
 
     row.windows.push(Window {
-      low: step.earlier.map(earlier => row.end - earlier * scale) else anywhere.low,
-      high: step.later.map(later => row.end + later * scale) else anywhere.high,
+      low: sample.earlier.map(earlier => row.end - earlier * scale) else anywhere.low,
+      high: sample.later.map(later => row.end + later * scale) else anywhere.high,
     })
   }
 
@@ -76,13 +83,13 @@ fn expect_best(row: Row, inner: [Int]) {
 // Every total of up to 12 small weights divides this, so at this scale nothing is rounded.
 const exact_scale = 144_403_552_893_600
 
-test "the dates are those with the least sum of size² / weight, rounded" (steps: [Step; 12]) {
+test "the dates are those with the least sum of size² / weight, rounded" (samples: [Sample; 12]) {
   for count in 1..=12 {
-    fine = row_of(steps[..count], exact_scale)
+    fine = row_of(samples[..count], exact_scale)
     exact = spread(0, fine.end, fine.windows, fine.gaps)
     expect_best(fine, exact)
 
-    coarse = row_of(steps[..count], 1)
+    coarse = row_of(samples[..count], 1)
     expect spread(0, coarse.end, coarse.windows, coarse.gaps)
       == exact.map(date => (date + exact_scale / 2 - 1) / exact_scale)
   }

@@ -14,7 +14,7 @@ pub data Piece { low: i128, high: i128, cost: i128 }
 pub data Passage { least: i128 = 0, most: i128 = 0, low: i128 = dawn, high: i128 = dusk }
 
 // The costs of the item at the end of the passage. Each date takes the cheapest that leads to it.
-pub fn carry(pieces: [Piece], passage: Passage) -> List<Piece> {
+pub fn costs_after(pieces: [Piece], passage: Passage) -> List<Piece> {
   proved require are_in_order(pieces) and passage.makes_sense()
 
   claim are_in_order(result)
@@ -22,20 +22,20 @@ pub fn carry(pieces: [Piece], passage: Passage) -> List<Piece> {
     offers(result, date, cost) == leads_to(pieces, passage, date, cost)
   }
 
-  var carried = List<Piece>()
-  carried.reserve(pieces.size)
+  var after = List<Piece>()
+  after.reserve(pieces.size)
   for at, piece in pieces {
     invariant if at == 0 {
-      carried.is_empty()
+      after.is_empty()
     } else {
-      rise_from(carried, max(pieces[at - 1].low + passage.least, passage.low))
-        and end_by(carried, min(pieces[at - 1].high + passage.most, passage.high))
+      rise_from(after, max(pieces[at - 1].low + passage.least, passage.low))
+        and end_by(after, min(pieces[at - 1].high + passage.most, passage.high))
     }
 
-    if piece.through(passage) is some(wider) { overlay(edit carried, wider) }
+    if piece.through(passage) is some(wider) { overlay(edit after, wider) }
   }
 
-  carried
+  after
 }
 
 // The dates that the piece leads to, if there are any.

@@ -10,7 +10,7 @@ part proofs/sweeps
 
 import ../clues { Gap, Range }
 import ../magnitudes { dawn, dusk, eternity, max_total, priceless }
-import ./costs { Passage, Piece, are_in_order, carry, charge, leads_to, offers }
+import ./costs { Passage, Piece, are_in_order, costs_after, charge, leads_to, offers }
 import ./proofs/tolls {
   can_reach, datings_give_ways_out, more_reaches_too, toll, ways_out_give_datings,
 }
@@ -48,11 +48,11 @@ pub fn Sweep.moved_to(take self, end: Size, evidence: Evidence, budget: i128) ->
 
       // A piece that's cut off has to go now, or the next gap could widen it back into the passage.
       if cuts_off_a_piece(passage, pieces) {
-        pieces = carry(pieces, passage)
+        pieces = costs_after(pieces, passage)
         passage = Passage {}
       }
     } else if item.is_known() {
-      pieces = pay_for(at, carry(pieces, passage), evidence, budget)
+      pieces = pay_for(at, costs_after(pieces, passage), evidence, budget)
       passage = Passage {}
     }
 
@@ -60,7 +60,7 @@ pub fn Sweep.moved_to(take self, end: Size, evidence: Evidence, budget: i128) ->
     passage = across(evidence.gaps[at], passage)
   }
 
-  Sweep { at: end, pieces: carry(pieces, passage) }
+  Sweep { at: end, pieces: costs_after(pieces, passage) }
 }
 
 // The pieces are in order, so the outermost are the first to go.

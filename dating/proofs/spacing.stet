@@ -33,7 +33,7 @@ spec fn is_carried_to(date: Int, before: Curve, gap: Gap, pace: Pace) -> Bool {
   pace.time >= 0 and before.at(pace) + pace.size_of(gap) == date * pace.weight
 }
 
-proof fn rounding_keeps_window(pace: Pace, exact: Int, date: Int, window: Window) {
+proof fn whole_date_keeps_window(pace: Pace, exact: Int, date: Int, window: Window) {
   require pace.rounds_to(exact, date)
   claim if window.low * pace.weight <= exact <= window.high * pace.weight { window.has(date) }
 }

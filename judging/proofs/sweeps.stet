@@ -2,7 +2,7 @@
 
 part of sweeps
 
-// Each piece leads to some date at the end of the passage, unless it's been carried past dusk.
+// Each piece leads to some date at the end of the passage, unless that would be past dusk.
 spec fn all_arrive(pieces: [Piece], passage: Passage) -> Bool {
   every piece in pieces {
     max(piece.low + passage.least, passage.low) <= piece.high + passage.most
@@ -18,7 +18,7 @@ spec fn is_pending(passage: Passage, pieces: [Piece], count: Int) -> Bool {
     and all_arrive(pieces, passage)
 }
 
-// Carried through the passage, the pieces are what the items before this one cost.
+// At the end of the passage, the pieces are what the items before this one cost.
 spec fn arrive(
   pieces: [Piece],
   passage: Passage,
