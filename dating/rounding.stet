@@ -50,7 +50,7 @@ pub fn round_dating(
         and 2 * (rounded[i] - dates[i]).abs() <= step
     }
 
-    allowed = windows[at].before(gaps[at], Window { low: rounded[at + 1], high: rounded[at + 1] })
+    allowed = windows[at].before(rounded[at + 1], gaps[at])
     rounded[at] = round_within(allowed, dates[at], step)
   }
 

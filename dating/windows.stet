@@ -25,6 +25,12 @@ pub fn Window.after(self, date: Int, gap: Gap) -> Window {
   Window { low: @nearest(i128(date) + gap.least), high }
 }
 
+// The part of this window from which the gap can reach the date after it.
+pub fn Window.before(self, date: Int, gap: Gap) -> Window {
+  low = if gap.most is some(most) { @nearest(i128(date) - most) } else { @low }
+  Window { low, high: @nearest(i128(date) - gap.least) }
+}
+
 fn window_of(item: Range) -> Window {
   Window { low: item.earliest else Int.min_value(), high: item.latest else Int.max_value() }
 }
@@ -53,14 +59,14 @@ pub fn tighten(items: [Range], gaps: [Gap]) -> List<Window> fails OutOfRange {
       if is_valid(dates, items, gaps) { lies_within(dates, windows) }
     }
 
-    windows[at] = windows[at].before(gaps[at], windows[at + 1])
+    windows[at] = windows[at].leading_into(gaps[at], windows[at + 1])
   }
 
   windows
 }
 
-// The part of this window from which the gap can reach the next one.
-pub fn Window.before(self, gap: Gap, next: Window) -> Window {
+// The part of this window from which the gap can reach some date in the next one.
+fn Window.leading_into(self, gap: Gap, next: Window) -> Window {
   proved require gap.least >= 0 and gap.allows(gap.least)
   proved require next.low <= next.high and follows_from(self, gap, next)
 
