@@ -14,8 +14,10 @@ pub fn Range.not_after(latest: Int) -> Range { Range { latest } }
 pub fn Range.is_known(self) -> Bool { @earliest is not none or @latest is not none }
 
 // The ranges, with each one that isn't wanted made unknown.
-pub fn only_ranges(items: [Range], is_wanted: pure fn(Size) -> Bool) -> List<Range> {
-  List.filled_by(items.size, at => if is_wanted(at) { items[at] } else { Range.unknown() })
+pub fn only_ranges(items: [Range], is_wanted: [Bool]) -> List<Range> {
+  proved require is_wanted.size == items.size
+
+  List.filled_by(items.size, at => if is_wanted[at] { items[at] } else { Range.unknown() })
 }
 
 pub type Weight = Int where it >= 1

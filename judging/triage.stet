@@ -21,7 +21,8 @@ pub fn triage_and_weigh(evidence: Evidence) -> List<Verdict> {
 
   totals = running_totals(evidence.gaps)
   overruled = overruled_ranges(evidence, totals)
-  rest = Evidence { ..evidence, items: only_ranges(evidence.items, at => not overruled[at]) }
+  items = only_ranges(evidence.items, overruled.map(goes => not goes))
+  rest = Evidence { ..evidence, items }
   proof overruled_ranges_are_rejected(overruled, rest, evidence)
   weighed = weigh_opposed(rest, totals)
   List.filled_by(overruled.size, at => if overruled[at] { :rejected } else { weighed[at] })

@@ -51,7 +51,7 @@ pub fn certain_ranges(evidence: Evidence) -> List<Range> {
     if evidence.trusts[i] is :certain { range == evidence.items[i] } else { not range.is_known() }
   }
 
-  only_ranges(evidence.items, at => evidence.trusts[at] is :certain)
+  only_ranges(evidence.items, evidence.trusts.map(trust => trust is :certain))
 }
 
 fn has_conflict(items: [Range], gaps: [Gap]) -> Bool {
@@ -74,5 +74,5 @@ pub fn kept_ranges(items: [Range], verdicts: [Verdict]) -> List<Range> {
     if verdicts[i] is :kept { range == items[i] } else { not range.is_known() }
   }
 
-  only_ranges(items, at => verdicts[at] is :kept)
+  only_ranges(items, verdicts.map(verdict => verdict is :kept))
 }
