@@ -4,6 +4,7 @@
 
 import ./clues { Gap, Range, are_outermost_closed, is_valid, least_total, most_total, satisfies }
 import ./conflicts { Conflict }
+import ./dating/bounds { is_limited_above, is_limited_below }
 import ./dating/estimates { place }
 import ./dating/rounding {
   Step, limits_change_no_rounding, multiple_for, only_clues_stop_rounding, round_dating,
@@ -91,6 +92,8 @@ pub proof fn enclosed_estimates_go_by_bounds(
       and date_with_gaps(others, gaps) returns b
       and have_same_bounds(a, b, first, last) {
     (ours, theirs) = (place(items, gaps), place(others, gaps))
+    enclosed_items_are_limited(first, last, items, gaps)
+    enclosed_items_are_limited(first, last, others, gaps)
     prove every i in first..last + 1 {
       a[i].earliest == ours.windows[i].low and a[i].latest == ours.windows[i].high
     }
@@ -104,6 +107,15 @@ pub proof fn enclosed_estimates_go_by_bounds(
     prove estimates_in(a) == ours.estimates
     prove estimates_in(b) == theirs.estimates
   }
+}
+
+proof fn enclosed_items_are_limited(first: Int, last: Int, items: [Range], gaps: [Gap]) {
+  require are_outermost_closed(first, last, items)
+  claim every i in first..last + 1 {
+    is_limited_below(i, items, gaps) and is_limited_above(i, items, gaps)
+  }
+
+  prove items[first].earliest is not none and items[last].latest is not none
 }
 
 // Where two ranges are closed, tighter one-sided clues that change no estimate before it's rounded
