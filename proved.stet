@@ -114,8 +114,6 @@ proof fn enclosed_items_are_limited(first: Int, last: Int, items: [Range], gaps:
   claim every i in first..last + 1 {
     is_limited_below(i, items, gaps) and is_limited_above(i, items, gaps)
   }
-
-  prove items[first].earliest is not none and items[last].latest is not none
 }
 
 // Where two ranges are closed, tighter one-sided clues that change no estimate before it's rounded

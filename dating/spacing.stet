@@ -164,7 +164,6 @@ fn advance(edit curve: Curve, gap: Gap, window: Window) -> PaceLimits {
     if pace.time >= 0 { limits.are_right_at(pace, before, gap, window, curve) }
   } by {
     mul_monotonic(window.low, raised.bottom, pace.weight)
-    mul_monotonic(curve.top, window.high, pace.weight)
   }
 
   limits

@@ -66,8 +66,6 @@ fn rewind(edit saved: List<Sweep>, at: Size, evidence: Evidence, budget: i128) -
 
   var sweep = saved.pop() else Sweep {}
   while sweep.at > at {
-    invariant sweep.is_right(evidence, budget)
-      and every other in saved { other.is_right(evidence, budget) }
     decreases saved.size + min(sweep.at, 1)
 
     sweep = saved.pop() else Sweep {}
@@ -97,6 +95,7 @@ fn verdict_at(
 
   claim result == evidence.verdict(at)
 
+  // A date that both sweeps can afford is part of a dating of the whole list.
   proof pieces_give_datings(before, after, at, evidence, cheapest)
 
   // The verdict asks whether a cheapest way out has this range in it, and whether one hasn't.

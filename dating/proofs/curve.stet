@@ -116,8 +116,6 @@ proof fn raising_goes_on(
   claim is_raised_to(bend.pace, next, slots.with_item_at(id, none), before, date)
 
   if last is some(edge) { excess_changes(line, edge, bend.pace) }
-  prove line.excess(bend.pace) < 0
-  prove next.excess(bend.pace) == line.excess(bend.pace)
   prove every pace: Pace {
     if pace.lead(bend.pace) >= 0 {
       before.at(pace)
@@ -154,7 +152,6 @@ proof fn raising_ends(
       and date * pace.weight + rise(slots, pace) + max(pace.lead(end), 0)
         == max(before.at(pace), date * pace.weight)
   } by {
-    prove line.excess(pace) == pace.lead(end)
     if pace.lead(end) < 0 { nothing_rises_early(slots, end, pace) }
     stays_on_its_side(before, pace, edge, date)
   }
@@ -304,7 +301,6 @@ proof fn adding_keeps_shape(before: Curve, after: Curve, gap: Gap) {
   prove every low: Pace, high: Pace {
     if low.lead(high) <= 0 { after.at(low) * high.weight <= after.at(high) * low.weight }
   } by {
-    prove before.at(low) * high.weight <= before.at(high) * low.weight
     clamping_keeps_order(low.time * gap.weight, low, high.time * gap.weight, high, gap.least)
   }
 }

@@ -66,7 +66,6 @@ pub proof fn datings_give_ways_out(evidence: Evidence, at: Int, is_paid: Bool, c
 
   count = evidence.items.size
   empty = range_list(0, count).map(_ => false)
-  cost_of_one_more(evidence, empty, at, is_paid, count)
   price = if is_paid { evidence.trusts[at].price() } else { 0 }
   prove every date: i128, before: i128 {
     if can_reach(evidence, at, date, before)
@@ -130,6 +129,8 @@ proof fn finish(
       }
     } by {
       is_missed = not evidence.items[first - 1].allows(date)
+
+      // The set's cost grows by just the toll.
       cost_of_one_more(evidence, set, first - 1, is_missed, set.size)
       finish(
         evidence,
