@@ -104,8 +104,8 @@ pub proof fn enclosed_estimates_go_by_bounds(
 
     prove ours.windows[first..last + 1] == theirs.windows[first..last + 1]
     prove ours.estimates[first..last + 1] == theirs.estimates[first..last + 1]
-    prove estimates_in(a) == ours.estimates
-    prove estimates_in(b) == theirs.estimates
+    estimates_are_placed(items, gaps, 1)
+    estimates_are_placed(others, gaps, 1)
   }
 }
 
@@ -142,17 +142,26 @@ pub proof fn kept_limits_change_no_rounding(
       and date_with_gaps(limited, gaps) returns limited_plain
       and estimates_in(plain) == estimates_in(limited_plain)
       and date_with_gaps(items, gaps, step) returns a
-      and date_with_gaps(limited, gaps, step) returns b
+      and date_with_gaps(limited, gaps, step) returns _
       and satisfies(estimates_in(a), limited, gaps) {
     (ours, theirs) = (place(items, gaps), place(limited, gaps))
-    dates = ours.estimates
-    prove estimates_in(plain) == dates
-    prove estimates_in(limited_plain) == theirs.estimates
-    prove theirs.estimates == dates
+    estimates_are_placed(items, gaps, step)
+    estimates_are_placed(limited, gaps, step)
+    prove theirs.estimates == ours.estimates
     prove ours.core.first == first and theirs.core.first == first
-    prove estimates_in(a) == round_dating(dates, step, first, items, gaps)
-    prove estimates_in(b) == round_dating(dates, step, first, limited, gaps)
-    limits_change_no_rounding(dates, step, first, items, limited, gaps)
+    limits_change_no_rounding(ours.estimates, step, first, items, limited, gaps)
+  }
+}
+
+// Without a step a call's estimates are the placed ones, and with a step they're those, rounded.
+proof fn estimates_are_placed(items: [Range], gaps: [Gap], step: Step) {
+  claim if date_with_gaps(items, gaps) returns plain {
+    estimates_in(plain) == place(items, gaps).estimates
+  }
+
+  claim if date_with_gaps(items, gaps, step) returns dated {
+    placed = place(items, gaps)
+    estimates_in(dated) == round_dating(placed.estimates, step, placed.core.first, items, gaps)
   }
 }
 
@@ -245,11 +254,10 @@ pub proof fn step_rounds_estimates(items: [Range], gaps: [Gap], step: Step) {
     every i, item in dated { 2 * (item.estimate - plain[i].estimate).abs() <= step }
   }
 
-  if date_with_gaps(items, gaps) returns plain and date_with_gaps(items, gaps, step) returns dated {
+  if date_with_gaps(items, gaps) returns plain and date_with_gaps(items, gaps, step) returns _ {
     placed = place(items, gaps)
     (dates, start) = (placed.estimates, placed.core.first)
-    prove estimates_in(plain) == dates
-    prove estimates_in(dated) == round_dating(dates, step, start, items, gaps)
+    estimates_are_placed(items, gaps, step)
     prove plain.map(item => multiple_for(item.estimate, step))
       == dates.map(date => multiple_for(date, step))
     if items.size > 0 { only_clues_stop_rounding(dates, step, start, items, gaps) }

@@ -43,6 +43,7 @@ fn estimate(
   proved require items.is_empty() or core.first <= core.last < items.size
 
   claim is_valid(result, items, gaps)
+  claim items.is_empty() or is_dating(result, windows, gaps)
 
   // The items of the core are spaced from their own windows and gaps alone.
   claim if core.first < core.last < items.size {
