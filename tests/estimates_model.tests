@@ -1,6 +1,6 @@
-// Compares the estimates with a slow model of README.md's "How estimates are placed" and "Round
-// numbers". The model takes each item's bounds from the package, since those are proved, and shares
-// no code with it.
+// Compares the estimates with a slow model of the rules for placing and rounding them, in README.md
+// and NOTES.md. The model takes each item's bounds from the package, since those are proved, and
+// shares no code with it.
 
 import undated { Gap, Range, Step }
 import ./helpers { bounds_in, estimates_in }

@@ -55,6 +55,12 @@ test "more trust settles a dispute" {
   expect judged_estimates(judged) == [1850, 1856, 1857, 1859]
 }
 
+test "a postmark outweighs a penciled guess" {
+  letters = on_each([1856, 1853])
+  expect doubts(undated.judge(letters)) == "0 disputed by 1, 1 disputed by 0"
+  expect doubts(undated.judge(letters, trusts: [:level(5), one])) == "1 rejected by 0"
+}
+
 test "a trusted date is weighed against all that it conflicts with" {
   items = on_each([1860, 1851, 1852, 1853])
   outweighed = undated.judge(items, trusts: [:level(2), one, one, one])
