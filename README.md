@@ -125,7 +125,7 @@ satisfies every range and gap. A few of the terms are explained under "Finer poi
 **Spacing by weight is only partly proved.** The routine that spaces one stretch of items between
 two fixed dates is proved to share out the time by weight, as nearly as the gaps' limits allow. Its
 pace only changes where a bound holds an item back, and it rounds each date to the nearest whole
-one.
+one. That a call gives this routine the right stretches, and returns its dates, is only tested.
 
 Your own claims can rely on the calls' claims. But Stet refuses a call from a file that says
 `must not panic`, so write `claim never panics` on your function instead. `stet add` mentions four
@@ -179,9 +179,9 @@ the rest are spread evenly around it.
 A range is *closed* if it has both an earliest and a latest date, as an exact date does. The
 *enclosed* items run from the first closed range to the last. They get a margin at each end, so
 three letters that only share a year divide it into quarters. The other items continue at the
-enclosed ones' average pace. A "not before" or "not after" out there is only a limit, with no
-margin, so an estimate may sit right on it. NOTES.md has the rules for a list with fewer than two
-closed ranges.
+enclosed ones' average pace. Out there a *one-sided clue*, which is a "not before" or a "not after",
+is only a limit. It has no margin, so an estimate may sit right on it. NOTES.md has the rules for a
+list with fewer than two closed ranges.
 
 Some estimates may surprise you. In these examples, a number alone is an exact date.
 - **A margin can leave an estimate on the edge of its range.** Between 1800 and 1809 is estimated at
